@@ -1,0 +1,9 @@
+// The files in a set's folder.
+import io
+import ./plan { Plan }
+
+// Returns none if the folder has no plan yet.
+pub fn read_plan(folder: Path) -> Plan? {
+  bytes = io.read("{folder}/plan.json") catch io.Error { reason: :missing, .. } { return none }
+  Plan.from_json(bytes)
+}

@@ -1,0 +1,52 @@
+// spines FOLDER
+//
+// Plans a boxed set whose spines form one picture.
+import cli
+import io
+import screen_io { ScreenIo }
+import terminal
+import extra/term_ui as ui
+import ./app { App }
+import ./files
+import ./plan { Plan }
+import ./view
+
+// Plans a boxed set whose spines form one picture. FOLDER holds its plan.json, or will once you
+// save.
+data Options { folder: cli.File }
+
+Options is cli.Cli { folder as "FOLDER" }
+
+// How long the program has to finish after a signal such as SIGTERM.
+const time_to_stop = 5s
+
+// Takes over the terminal, runs the view until it ends, and then puts the terminal back.
+fn run_on_screen(edit app: App) -> ui.Ending {
+  (ending, received) = terminal.full_screen(time_to_stop, screen => with ScreenIo = screen.io() {
+    ui.run(edit app, (edit draft, edit provider) => with ui.View = edit provider {
+      view.show(edit draft)
+    })
+  })
+
+  // If a signal stopped the program, it exits by that signal once main has returned.
+  if received is some(signal) { Signals.exit_with_signal(signal) }
+  ending
+}
+
+fn main() -> u8 {
+  options = cli.read<Options>("spines") catch e { return cli.report(e) }
+  folder = options.folder.path()
+  saved = files.read_plan(folder) catch e {
+    return io.report(1, "spines: can't read plan.json: {e}")
+  }
+
+  var app = App.new(saved else Plan.new())
+  ending = run_on_screen(edit app) catch e {
+    return io.report(1, "spines: can't use the terminal: {e}")
+  }
+
+  match ending {
+    :quit => 0
+    :interrupted => 130  // as a shell reports Ctrl-C
+  }
+}

@@ -1,0 +1,74 @@
+// What the designer decides: the stories in each volume, the paper, the lettering and the picture.
+// Everything that follows from those is worked out elsewhere, and never stored.
+import json { Json }
+import unicode
+
+// Millimetres, exact to a thousandth.
+pub type Mm = Decimal(3)
+
+// These ranges are far beyond any real book. They're here so that the arithmetic can't overflow.
+pub type Length = Mm where 0 <= it <= 10_000
+pub type Extent = Mm where 0 < it <= 10_000
+pub type Caliper = Mm where 0 < it <= 10
+pub type Count = Int where 1 <= it <= 1_000_000
+pub type Offset = Int where 0 <= it <= 1_000_000
+
+// A section is folded from whole leaves, and a leaf has two pages.
+pub type SectionSize = Int
+  where 2 <= it <= 1_000_000 and it % 2 == 0, "must be an even number from 2 to 1000000"
+
+pub type Title = Text where is_title(it), "must be one line of text, and not blank"
+
+fn is_title(text: Str) -> Bool {
+  not unicode.trim(text).is_empty() and not text.char_list().any(char => char.is_unsafe_to_print())
+}
+
+pub data Story is Json { title: Title, pages: Count }
+pub data Volume is Json { title: Title, stories: List<Story> = [] }
+
+pub data Binding is Json {
+  section_pages: SectionSize = 16,
+  // The half title, title page and so on, which come before the contents.
+  front_pages: Offset = 4,
+  entries_per_contents_page: Count = 24,
+  leaf_mm: Caliper = 0.11,
+  // Both covers together.
+  covers_mm: Length = 5,
+  // Between one book and the next on the shelf.
+  gap_mm: Length = 2,
+  spine_height_mm: Extent = 198,
+}
+
+pub data Lettering is Json {
+  line_height_mm: Extent = 8,
+  letter_width_mm: Extent = 4,
+  // Kept clear along each side of a spine, and at its head and its foot.
+  side_margin_mm: Length = 3,
+  end_margin_mm: Length = 20,
+}
+
+// A protected area, in the picture's pixels, measured from its top left corner.
+pub data Area is Json { name: Title, left: Offset, top: Offset, width: Count, height: Count }
+
+pub data Picture is Json { width: Count = 3000, height: Count = 2400, areas: List<Area> = [] }
+  where areas.all(area => area.left + area.width <= width and area.top + area.height <= height),
+    "a protected area is outside the picture"
+
+pub data Plan {
+  title: Title,
+  binding: Binding = Binding {},
+  lettering: Lettering = Lettering {},
+  picture: Picture = Picture {},
+  volumes: List<Volume>,
+} where volumes.size >= 1, "a set needs at least one volume"
+
+pub Plan is Json { is_saved = true }
+
+pub fn Plan.new() -> Plan {
+  Plan { title: "Collected Works", volumes: [Volume { title: "Untitled" }] }
+}
+
+// A misspelled setting is refused, since skipping it would quietly give wrong measurements.
+pub fn Plan.from_json(bytes: [u8]) -> Plan { json.decode_strict<Plan>(bytes) }
+
+pub fn Plan.to_json(self) -> Text { json.pretty(json.encode(self)) + "\n" }

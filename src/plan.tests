@@ -1,0 +1,31 @@
+fn refusal(text: Str) -> Text {
+  _ = Plan.from_json(text) catch e { return "{e}" }
+  "accepted"
+}
+
+fn with_member(member: Str) -> Text { `{"title":"Set","volumes":[{"title":"One"}],` + member + "}" }
+
+test "a plan reads back as it was written" (plan: Plan) {
+  expect Plan.from_json(plan.to_json()) == plan
+}
+
+test "settings that are left out take their defaults" {
+  plan = Plan.from_json(with_member(`"binding":{"leaf_mm":0.085}`))
+  expect plan.binding == Binding { leaf_mm: 0.085 } and plan.lettering == Lettering {}
+}
+
+test "a plan that can't be printed is refused, with the reason" {
+  expect refusal(`{"title":"Set","volumes":[]}`).contains("at least one volume")
+  expect refusal(`{"title":" ","volumes":[{"title":"One"}]}`).contains("not blank")
+  expect refusal(`{"title":"a\nb","volumes":[{"title":"One"}]}`).contains("one line")
+  expect refusal(with_member(`"binding":{"section_pages":15}`)).contains("even number")
+  expect refusal(with_member(`"binding":{"leaf_mm":0}`)).contains("leaf_mm")
+  expect refusal(with_member(`"binding":{"gap":3}`)).contains("gap")
+}
+
+test "a protected area may reach the picture's edge, but not pass it" {
+  area = `"areas":[{"name":"Moon","left":90,"top":40,"width":10,"height":10}]}`
+  expect refusal(with_member(`"picture":{"width":100,"height":50,` + area)) == "accepted"
+  expect refusal(with_member(`"picture":{"width":99,"height":50,` + area)).contains("outside")
+  expect refusal(with_member(`"picture":{"width":100,"height":49,` + area)).contains("outside")
+}

@@ -1,0 +1,33 @@
+// A plan for tests, with numbers that are easy to work with by hand.
+import ./plan { Area, Binding, Picture, Plan, Story, Volume }
+
+// Its books have 96, 208 and 96 pages, and are 10, 15.6 and 10 mm thick. With two gaps that's 40
+// mm, so a millimetre is 100 of the picture's pixels.
+pub fn three_volumes() -> Plan {
+  Plan {
+    title: "Tales",
+    binding: Binding { leaf_mm: 0.1, covers_mm: 5.2, gap_mm: 2.2, spine_height_mm: 100 },
+    lettering: plan.Lettering {
+      line_height_mm: 6,
+      letter_width_mm: 4,
+      side_margin_mm: 1,
+      end_margin_mm: 10,
+    },
+    picture: Picture {
+      width: 4000,
+      height: 10_000,
+      areas: [Area { name: "Moon", left: 1300, top: 1000, width: 1000, height: 3000 }],
+    },
+    volumes: [
+      Volume {
+        title: "Early",
+        stories: [Story { title: "Ash", pages: 31 }, Story { title: "Birch", pages: 50 }],
+      },
+      Volume { title: "Middle", stories: [Story { title: "Cedar", pages: 200 }] },
+      Volume {
+        title: "Late",
+        stories: [Story { title: "Damson", pages: 9 }, Story { title: "Elm", pages: 80 }],
+      },
+    ],
+  }
+}

@@ -1,0 +1,33 @@
+// What the screen shows, and what each key does.
+import extra/term_ui as ui
+import extra/tui { Key, Style }
+import ./app { App }
+import ./lanes
+
+table Direction | arrow: Key | letter: Char | across: Int | down: Int {
+  left          | :left      | 'h'          | -1          | 0
+  right         | :right     | 'l'          | 1           | 0
+  up            | :up        | 'k'          | 0           | -1
+  below         | :down      | 'j'          | 0           | 1
+}
+
+// This runs several times for each key, so the state may only change inside a handler.
+pub fn show(edit app: App) {
+  ui.label(app.plan.title, style: Style { bold: true })
+  ui.canvas((edit frame) => lanes.draw(edit frame, app))
+  ui.label("←↑↓→ select  q quit", style: Style { dim: true })
+
+  lane_keys(edit app)
+  if ui.is_pressed(:char('q')) { ui.quit() }
+}
+
+fn lane_keys(edit app: App) {
+  for direction in Direction.all {
+    if ui.is_pressed(direction.arrow) or ui.is_pressed(:char(direction.letter)) {
+      app.select(app.cursor.volume + direction.across, app.cursor.row + direction.down)
+    }
+  }
+
+  if ui.is_pressed(:home) { app.select(app.cursor.volume, 0) }
+  if ui.is_pressed(:end) { app.select(app.cursor.volume, Int.max_value()) }
+}
