@@ -1,12 +1,14 @@
 // Draws the volumes side by side, each as a lane of its stories.
 import extra/tui { Frame, Style }
 import ./app { App }
+import ./layout { Book, Layout }
+import ./wording
 
 const min_lane_columns = 19
 const plain = Style {}
 const dim = Style { dim: true }
 
-pub fn draw(edit frame: Frame, app: App) {
+pub fn draw(edit frame: Frame, app: App, layout: Layout) {
   count = app.plan.volumes.size
   visible = (frame.columns / min_lane_columns).clamp(1, count)
   first = first_visible(app.cursor.volume, visible, count)
@@ -14,7 +16,7 @@ pub fn draw(edit frame: Frame, app: App) {
     left = frame.columns * slot / visible
     right = frame.columns * (slot + 1) / visible
     var lane = Frame.new((right - left, frame.rows))
-    draw_lane(edit lane, app, first + slot)
+    draw_lane(edit lane, app, first + slot, layout.books[first + slot])
     frame.put_frame(left, 0, lane)
   }
 
@@ -27,15 +29,17 @@ pub fn first_visible(selected: Int, visible: Int, count: Int) -> Size {
   max(min(selected - visible / 2, count - visible), 0)
 }
 
-fn draw_lane(edit frame: Frame, app: App, index: Size) {
+fn draw_lane(edit frame: Frame, app: App, index: Size, book: Book) {
   volume = app.plan.volumes[index]
   is_current = index == app.cursor.volume
   for row in 0..frame.rows { frame.put(0, row, "│", dim) }
 
   heading = Style { bold: true, color: if is_current { :cyan } else { :usual } }
   put_line(edit frame, 0, "{index + 1} {volume.title}", "", heading)
+  put_line(edit frame, 1, "{book.pages.total} pp", wording.mm(book.spine), plain)
+  put_line(edit frame, 2, "{book.pages.spare()} spare", "", dim)
 
-  top = 1
+  top = 3
   if volume.stories.is_empty() {
     return put_line(edit frame, top, "no stories", "", Style { dim: true, reverse: is_current })
   }

@@ -3,6 +3,7 @@ import extra/term_ui as ui
 import extra/tui { Key, Style }
 import ./app { App }
 import ./lanes
+import ./layout { Layout }
 
 table Direction | arrow: Key | letter: Char | across: Int | down: Int {
   left          | :left      | 'h'          | -1          | 0
@@ -13,8 +14,9 @@ table Direction | arrow: Key | letter: Char | across: Int | down: Int {
 
 // This runs several times for each key, so the state may only change inside a handler.
 pub fn show(edit app: App) {
+  layout = Layout.of(app.plan)
   ui.label(app.plan.title, style: Style { bold: true })
-  ui.canvas((edit frame) => lanes.draw(edit frame, app))
+  ui.canvas((edit frame) => lanes.draw(edit frame, app, layout))
   ui.label("←↑↓→ select  q quit", style: Style { dim: true })
 
   lane_keys(edit app)

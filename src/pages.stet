@@ -1,0 +1,73 @@
+// Numbers a volume's pages. Page 1 is a right-hand page, and so is every odd one.
+import ./plan { Binding, Mm, Story }
+
+// The first and last pages of something, both included.
+pub data PageRange { first: Int, last: Int }
+
+pub data Pagination {
+  contents: PageRange,
+  stories: List<PageRange>,
+  // With the blank pages that fill the last section.
+  total: Int,
+}
+
+fn next_right_hand_page(after: Int) -> Int {
+  if after % 2 == 0 { after + 1 } else { after + 2 }
+}
+
+// Whether the pages start on the right, and at most one blank page after `previous`.
+spec fn follows(range: PageRange, previous: Int) -> Bool {
+  range.first % 2 == 1 and previous < range.first <= previous + 2
+}
+
+pub spec fn is_paginated(pages: Pagination, stories: [Story], binding: Binding) -> Bool {
+  ranges = pages.stories
+  last_printed = if ranges.size == 0 { pages.contents.last } else { ranges[ranges.size - 1].last }
+  ranges.size == stories.size
+    and follows(pages.contents, binding.front_pages)
+    and pages.contents.first <= pages.contents.last
+    // Every story is whole, and starts on the first right-hand page that's free.
+    and every i in 0..ranges.size {
+      ranges[i].last - ranges[i].first + 1 == stories[i].pages
+        and follows(ranges[i], if i == 0 { pages.contents.last } else { ranges[i - 1].last })
+    }
+    // The book is whole sections, and the last of them is needed.
+    and pages.total % binding.section_pages == 0
+    and last_printed <= pages.total < last_printed + binding.section_pages
+}
+
+pub fn paginate(stories: [Story], binding: Binding) -> Pagination {
+  claim is_paginated(result, stories, binding)
+
+  // The contents have room for every story.
+  claim (result.contents.last - result.contents.first + 1) * binding.entries_per_contents_page
+    >= stories.size
+
+  // No two stories share a page, and none runs into the contents or off the end of the book.
+  claim every i in 0..stories.size {
+    result.contents.last < result.stories[i].first
+      and result.stories[i].last <= result.total
+      and every j in 0..i { result.stories[j].last < result.stories[i].first }
+  }
+
+  contents_pages = max(stories.size.ceil_div(binding.entries_per_contents_page), 1)
+  contents_start = next_right_hand_page(binding.front_pages)
+  contents = PageRange { first: contents_start, last: contents_start + contents_pages - 1 }
+
+  var ranges = List<PageRange>(), last = contents.last
+  for story in stories {
+    first = next_right_hand_page(last)
+    last = first + story.pages - 1
+    ranges.push(PageRange { first, last })
+  }
+
+  Pagination { contents, stories: ranges, total: last.round_up(binding.section_pages) }
+}
+
+// The blank pages at the back, which a longer story could use without making the book thicker.
+pub fn Pagination.spare(self) -> Int { @total - (@stories.last() else @contents).last }
+
+pub fn spine_width(pages: Int, binding: Binding) -> Mm {
+  leaves = pages / 2
+  Mm(binding.leaf_mm) * leaves + binding.covers_mm
+}
