@@ -1,13 +1,16 @@
 // The state of the interface, and what the designer can do to it.
-import ./plan { Plan }
+import ./plan { Place, Plan }
 
-// A row in a lane. In an empty lane the row is 0.
-pub data Cursor { volume: Size = 0, row: Size = 0 }
+// What undo goes back to.
+data Version { plan: Frozen<Plan>, cursor: Place }
 
 pub data App {
   // The state is copied at every key, so what's large is shared.
   plan: Frozen<Plan>,
-  cursor: Cursor = Cursor {},
+  // In an empty lane the row is 0.
+  cursor: Place = Place {},
+  past: List<Version> = [],
+  future: List<Version> = [],
 }
 
 pub fn App.new(plan: Plan) -> App { App { plan: Frozen.of(plan) } }
@@ -16,5 +19,41 @@ pub fn App.new(plan: Plan) -> App { App { plan: Frozen.of(plan) } }
 pub fn App.select(edit self, volume: Int, row: Int) {
   lane = volume.clamp(0, @plan.volumes.size - 1)
   last_row = max(@plan.volumes[lane].stories.size - 1, 0)
-  @cursor = Cursor { volume: lane, row: row.clamp(0, last_row) }
+  @cursor = Place { volume: lane, row: row.clamp(0, last_row) }
+}
+
+// Every change to the plan comes through here, so that it can be undone.
+pub fn App.change_to(edit self, take changed: Plan) {
+  if changed == @plan.value { return }
+  @past.push(Version { plan: @plan, cursor: @cursor })
+  @future.clear()
+  @plan = Frozen.of(changed)
+  @select(@cursor.volume, @cursor.row)
+}
+
+// Moves the selected story by some lanes and rows, and the cursor with it. In a shorter lane it
+// goes to the end.
+pub fn App.move_story(edit self, across: Int, down: Int) {
+  if @plan.volumes[@cursor.volume].stories.is_empty() { return }
+  volume = Size.of(@cursor.volume + across) else return
+  target = @plan.volumes.get(volume) else return
+  last_row = if across == 0 { target.stories.size - 1 } else { target.stories.size }
+  to = Place { volume, row: (@cursor.row + down).clamp(0, last_row) }
+
+  var changed = @plan.value
+  changed.move_story(@cursor, to)
+  @change_to(changed)
+  @cursor = to
+}
+
+pub fn App.undo(edit self) {
+  version = @past.pop() else return
+  @future.push(Version { plan: @plan, cursor: @cursor })
+  (@plan, @cursor) = (version.plan, version.cursor)
+}
+
+pub fn App.redo(edit self) {
+  version = @future.pop() else return
+  @past.push(Version { plan: @plan, cursor: @cursor })
+  (@plan, @cursor) = (version.plan, version.cursor)
 }

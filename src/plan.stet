@@ -72,3 +72,34 @@ pub fn Plan.new() -> Plan {
 pub fn Plan.from_json(bytes: [u8]) -> Plan { json.decode_strict<Plan>(bytes) }
 
 pub fn Plan.to_json(self) -> Text { json.pretty(json.encode(self)) + "\n" }
+
+// A row in one volume's list of stories.
+pub data Place { volume: Size = 0, row: Size = 0 }
+
+spec fn copies(story: Story, volumes: [Volume]) -> Int {
+  volumes.sum(volume => volume.stories.count(other => other == story))
+}
+
+spec fn without(stories: [Story], row: Int) -> [Story] { stories[..row] + stories[row + 1..] }
+
+// Takes a story out of its volume, and puts it in so that it ends up at `to`.
+pub fn Plan.move_story(edit self, from: Place, to: Place) {
+  require from.volume < @volumes.size and from.row < @volumes[from.volume].stories.size
+  require to.volume < @volumes.size and to.row <= @volumes[to.volume].stories.size
+  require to.volume != from.volume or to.row < @volumes[to.volume].stories.size
+
+  // No story is lost, doubled or changed.
+  claim every story: Story { copies(story, @volumes) == copies(story, old @volumes) }
+
+  // It lands where it was sent, and all the others keep their volumes and their order.
+  claim @volumes.size == (old @volumes).size
+  claim @volumes[to.volume].stories[to.row] == (old @volumes)[from.volume].stories[from.row]
+  claim every i in 0..@volumes.size {
+    (before, after) = ((old @volumes)[i].stories, @volumes[i].stories)
+    (if i == to.volume { without(after, to.row) } else { after })
+      == (if i == from.volume { without(before, from.row) } else { before })
+  }
+
+  story = @volumes[from.volume].stories.remove(from.row)
+  @volumes[to.volume].stories.insert(to.row, story)
+}

@@ -5,6 +5,7 @@ import ./samples { three_volumes }
 const up = "\x1b[A"
 const down = "\x1b[B"
 const right = "\x1b[C"
+const shift_right = "\x1b[1;2C"
 const end = "\x1b[F"
 
 type Screen { app: App, session: ui.Session }
@@ -26,6 +27,15 @@ fn after_typing(keys: Str) -> tui.Frame {
 // Returns the highlighted words, with one space between each.
 fn selected(frame: tui.Frame) -> Text { ui.highlighted_text(frame).words().list().join(" ") }
 
+// Returns the first letters of the stories, with a bar between volumes.
+fn order_after(keys: Str) -> Text {
+  var screen = Screen(three_volumes())
+  _ = screen.press(keys)
+  screen.app.plan.volumes
+    .map(volume => volume.stories.map(story => story.title[..1]).join(""))
+    .join("|")
+}
+
 test "each volume has a lane" {
   text = after_typing("").text()
   expect ["1 Early", "2 Middle", "3 Late", "Ash", "Elm"].all(word => text.contains(word))
@@ -42,6 +52,45 @@ test "arrows and letters select the nearest story" {
   expect selected(after_typing(down + down)) == "Birch 50"
   expect selected(after_typing(down + right)) == "Cedar 200"
   expect selected(after_typing("llllj")) == "Elm 80"
+}
+
+test "a story moves between lanes and within one" {
+  expect order_after(shift_right) == "B|AC|DE"
+  expect order_after("jL") == "A|CB|DE"
+  expect order_after("JLLJ") == "B|C|DEA"
+  expect order_after("lLK") == "AB||CDE"
+  expect order_after("HKlljLJ") == "AB|C|DE"
+  expect order_after("lLhL") == "AB||CDE"
+}
+
+test "moving a story recalculates both books" {
+  frame = after_typing("L")
+  expect selected(frame) == "Ash 31"
+  expect ["64 pp", "8.4 mm", "240 pp", "17.2 mm"].all(words => frame.text().contains(words))
+}
+
+test "moves are undone and redone, one at a time" {
+  expect order_after("LLu") == "B|AC|DE"
+  expect order_after("LLuuu") == "AB|C|DE"
+  expect order_after("LLuurrr") == "B|C|ADE"
+  expect order_after("LuJr") == "BA|C|DE"
+  expect order_after("LKu") == "AB|C|DE"  // K had nowhere to go, so there's nothing of it to undo.
+}
+
+type Stroke = h | j | k | l | move_h | move_j | move_k | move_l | u | r
+
+test "no run of moves loses a story, and undo goes all the way back" (strokes: List<Stroke>) {
+  keys = strokes
+    .map(stroke => {
+      if stroke.name.strip_prefix("move_") is some(letter) {
+        letter.upper_ascii()
+      } else {
+        Text(stroke.name)
+      }
+    })
+    .join("")
+  expect order_after(keys).bytes.sorted() == "ABCDE||"
+  expect order_after(keys + "u".repeat(strokes.size)) == "AB|C|DE"
 }
 
 test "the lanes scroll to the selected story" {
