@@ -1,7 +1,7 @@
 // Draws the volumes side by side, each as a lane of its stories.
 import extra/tui { Frame, Style }
 import ./app { App }
-import ./layout { Book, Layout }
+import ./layout { Layout }
 import ./wording
 
 const min_lane_columns = 19
@@ -16,7 +16,7 @@ pub fn draw(edit frame: Frame, app: App, layout: Layout) {
     left = frame.columns * slot / visible
     right = frame.columns * (slot + 1) / visible
     var lane = Frame.new((right - left, frame.rows))
-    draw_lane(edit lane, app, first + slot, layout.books[first + slot])
+    draw_lane(edit lane, app, layout, first + slot)
     frame.put_frame(left, 0, lane)
   }
 
@@ -29,7 +29,9 @@ pub fn first_visible(selected: Int, visible: Int, count: Int) -> Size {
   max(min(selected - visible / 2, count - visible), 0)
 }
 
-fn draw_lane(edit frame: Frame, app: App, index: Size, book: Book) {
+fn draw_lane(edit frame: Frame, app: App, layout: Layout, index: Size) {
+  book = layout.books[index]
+  slice = layout.shelf.slices[index]
   volume = app.plan.volumes[index]
   is_current = index == app.cursor.volume
   for row in 0..frame.rows { frame.put(0, row, "│", dim) }
@@ -38,8 +40,9 @@ fn draw_lane(edit frame: Frame, app: App, index: Size, book: Book) {
   put_line(edit frame, 0, "{index + 1} {volume.title}", "", heading)
   put_line(edit frame, 1, "{book.pages.total} pp", wording.mm(book.spine), plain)
   put_line(edit frame, 2, "{book.pages.spare()} spare", "", dim)
+  put_line(edit frame, 3, "{slice.from}–{slice.to} px", "", dim)
 
-  top = 3
+  top = 4
   if volume.stories.is_empty() {
     return put_line(edit frame, top, "no stories", "", Style { dim: true, reverse: is_current })
   }

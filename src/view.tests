@@ -41,10 +41,11 @@ test "each volume has a lane" {
   expect ["1 Early", "2 Middle", "3 Late", "Ash", "Elm"].all(word => text.contains(word))
 }
 
-test "a lane shows its book's pages and thickness" {
+test "a lane shows its book's pages, thickness and slice" {
   lines = after_typing("").text().lines().map(line => line.words().list().join(" "))
   expect lines.has("│96 pp 10 mm │208 pp 15.6 mm │96 pp 10 mm")
   expect lines.has("│8 spare │2 spare │0 spare")
+  expect lines.has("│0–1000 px │1220–2780 px │3000–4000 px")
 }
 
 test "arrows and letters select the nearest story" {
