@@ -4,11 +4,16 @@ import ./plan { Place, Plan }
 // What undo goes back to.
 data Version { plan: Frozen<Plan>, cursor: Place }
 
+pub type Focus = stories | areas
+
 pub data App {
   // The state is copied at every key, so what's large is shared.
   plan: Frozen<Plan>,
   // In an empty lane the row is 0.
   cursor: Place = Place {},
+  // A position in the list of protected areas, or 0 if that's empty.
+  area: Size = 0,
+  focus: Focus = :stories,
   past: List<Version> = [],
   future: List<Version> = [],
 }
@@ -20,6 +25,14 @@ pub fn App.select(edit self, volume: Int, row: Int) {
   lane = volume.clamp(0, @plan.volumes.size - 1)
   last_row = max(@plan.volumes[lane].stories.size - 1, 0)
   @cursor = Place { volume: lane, row: row.clamp(0, last_row) }
+}
+
+pub fn App.select_area(edit self, index: Int) {
+  @area = index.clamp(0, max(@plan.picture.areas.size - 1, 0))
+}
+
+pub fn App.switch_focus(edit self) {
+  @focus = if @focus is :stories { :areas } else { :stories }
 }
 
 // Every change to the plan comes through here, so that it can be undone.

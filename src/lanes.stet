@@ -34,9 +34,10 @@ fn draw_lane(edit frame: Frame, app: App, layout: Layout, index: Size) {
   slice = layout.shelf.slices[index]
   volume = app.plan.volumes[index]
   is_current = index == app.cursor.volume
+  has_focus = is_current and app.focus is :stories
   for row in 0..frame.rows { frame.put(0, row, "│", dim) }
 
-  heading = Style { bold: true, color: if is_current { :cyan } else { :usual } }
+  heading = Style { bold: true, color: if has_focus { :cyan } else { :usual } }
   put_line(edit frame, 0, "{index + 1} {volume.title}", "", heading)
   put_line(edit frame, 1, "{book.pages.total} pp", wording.mm(book.spine), plain)
   put_line(edit frame, 2, "{book.pages.spare()} spare", "", dim)
@@ -44,7 +45,7 @@ fn draw_lane(edit frame: Frame, app: App, layout: Layout, index: Size) {
 
   top = 4
   if volume.stories.is_empty() {
-    return put_line(edit frame, top, "no stories", "", Style { dim: true, reverse: is_current })
+    return put_line(edit frame, top, "no stories", "", Style { dim: true, reverse: has_focus })
   }
 
   count = volume.stories.size
@@ -53,7 +54,7 @@ fn draw_lane(edit frame: Frame, app: App, layout: Layout, index: Size) {
   end = min(first + visible, count)
   for row in first..end {
     story = volume.stories[row]
-    style = Style { reverse: is_current and row == app.cursor.row }
+    style = Style { reverse: has_focus and row == app.cursor.row }
     put_line(edit frame, top + row - first, story.title, "{story.pages}", style)
   }
 

@@ -1,12 +1,14 @@
 // Works out all that follows from a plan. The screen and the saved files both show this.
+import ./cuts { Cuts }
 import ./pages { Pagination }
 import ./plan { Mm, Plan }
 import ./shelf { Shelf }
 
 pub data Book { pages: Pagination, spine: Mm }
 
-// There's a book, and a slice of the shelf, for each of the plan's volumes.
-pub data Layout { books: List<Book>, shelf: Shelf }
+// There's a book, and a slice of the shelf, for each of the plan's volumes, and cuts for each of
+// its areas.
+pub data Layout { books: List<Book>, shelf: Shelf, cuts: List<Cuts> }
 
 pub fn Layout.of(plan: Plan) -> Layout {
   claim result.books.size == plan.volumes.size
@@ -20,14 +22,22 @@ pub fn Layout.of(plan: Plan) -> Layout {
   claim every i, slice in result.shelf.slices { slice.width == result.books[i].spine }
   claim every gap in result.shelf.gaps { gap.width == plan.binding.gap_mm }
 
+  claim result.cuts.size == plan.picture.areas.size
+  claim every i, area in plan.picture.areas {
+    result.cuts[i].is_whole() == cuts.is_on_one_spine(area, result.shelf)
+  }
+
   books = plan.volumes.map(volume => {
     pagination = pages.paginate(volume.stories, plan.binding)
     Book { pages: pagination, spine: pages.spine_width(pagination.total, plan.binding) }
   })
 
   spines = books.map(book => book.spine)
-  Layout {
-    books,
-    shelf: Shelf.of(spines, plan.binding.gap_mm, plan.binding.spine_height_mm, plan.picture),
-  }
+  shelf = Shelf.of(spines, plan.binding.gap_mm, plan.binding.spine_height_mm, plan.picture)
+  area_cuts = plan.picture.areas.map(area => {
+    proof cuts.flagged_unless_on_one_spine(area, shelf, plan.picture.width)
+    Cuts.through(area, shelf)
+  })
+
+  Layout { books, shelf, cuts: area_cuts }
 }

@@ -2,8 +2,10 @@
 import extra/term_ui as ui
 import extra/tui { Key, Style }
 import ./app { App }
+import ./area_list
 import ./lanes
 import ./layout { Layout }
+import ./wording
 
 table Direction | arrow: Key | letter: Char | capital: Char | lanes: Int | rows: Int {
   left          | :left      | 'h'          | 'H'           | -1         | 0
@@ -15,14 +17,34 @@ table Direction | arrow: Key | letter: Char | capital: Char | lanes: Int | rows:
 // This runs several times for each key, so the state may only change inside a handler.
 pub fn show(edit app: App) {
   layout = Layout.of(app.plan)
-  ui.label(app.plan.title, style: Style { bold: true })
+  heading(app, layout)
+  ui.row(height: :fill, () => ui.canvas((edit frame) => area_list.draw(edit frame, app, layout)))
   ui.canvas((edit frame) => lanes.draw(edit frame, app, layout))
-  ui.label("←↑↓→ select  Shift+←↑↓→ move  u undo  q quit", style: Style { dim: true })
+  ui.label("←↑↓→ select  Shift+←↑↓→ move  Tab areas  u undo  q quit", style: Style { dim: true })
 
-  lane_keys(edit app)
+  match app.focus {
+    :stories => lane_keys(edit app)
+    :areas => area_keys(edit app)
+  }
+
+  if ui.is_pressed(:tab) { app.switch_focus() }
   if ui.is_pressed(:char('u')) { app.undo() }
   if ui.is_pressed(:char('r')) { app.redo() }
   if ui.is_pressed(:char('q')) { ui.quit() }
+}
+
+// The problems are counted here, since the lists below may have scrolled past them.
+fn heading(app: App, layout: Layout) {
+  problems = wording.problems(layout)
+  ui.row(gap: 2, () => {
+    ui.label(app.plan.title, style: Style { bold: true }, width: :fill)
+    ui.label("shelf {wording.mm(layout.shelf.width)}")
+    if problems.is_empty() {
+      ui.label("✓ no problems", style: Style { color: :green })
+    } else {
+      ui.label("✗ {problems.join(", ")}", style: Style { color: :red, bold: true })
+    }
+  })
 }
 
 fn lane_keys(edit app: App) {
@@ -38,4 +60,12 @@ fn lane_keys(edit app: App) {
 
   if ui.is_pressed(:home) { app.select(app.cursor.volume, 0) }
   if ui.is_pressed(:end) { app.select(app.cursor.volume, Int.max_value()) }
+}
+
+fn area_keys(edit app: App) {
+  for direction in Direction.all {
+    if ui.is_pressed(direction.arrow) or ui.is_pressed(:char(direction.letter)) {
+      app.select_area(app.area + direction.rows)
+    }
+  }
 }

@@ -106,3 +106,16 @@ test "any plan can be drawn on a screen of any size" (plan: Plan, columns: u8, r
   var screen = Screen(plan, (Int(columns), Int(rows)))
   _ = screen.press("")
 }
+
+test "an area is flagged when a move brings a gap through it, and cleared by undo" {
+  expect ["✓ Moon", "✓ no problems"].all(words => after_typing("").text().contains(words))
+  expect ["✗ Moon cut at 1|2", "✗ 1 area cut"].all(
+    words => after_typing("lH").text().contains(words)
+  )
+  expect after_typing("lHu").text().contains("✓ Moon")
+}
+
+test "Tab goes to the areas, where the arrows leave the stories alone" {
+  expect selected(after_typing("\tj")) == "✓ Moon"
+  expect selected(after_typing("\tjL\t")) == "Ash 31"
+}

@@ -1,0 +1,39 @@
+// Draws the list of protected areas, with what cuts each.
+import extra/tui { Frame, Style }
+import ./app { App }
+import ./lanes
+import ./layout { Layout }
+import ./wording
+
+pub fn draw(edit frame: Frame, app: App, layout: Layout) {
+  has_focus = app.focus is :areas
+  frame.put(0, 0, "Protected areas", Style {
+    bold: true,
+    color: if has_focus { :cyan } else { :usual },
+  })
+
+  areas = app.plan.picture.areas
+  if areas.is_empty() {
+    return frame.put(0, 1, "none marked", Style { dim: true, reverse: has_focus })
+  }
+
+  visible = max(frame.rows - 1, 0)
+  first = lanes.first_visible(app.area, visible, areas.size)
+  end = min(first + visible, areas.size)
+  for index in first..end {
+    cuts = layout.cuts[index]
+    color: tui.Color = if cuts.is_whole() { :green } else { :red }
+    where_cut = wording.cuts_in_brief(cuts)
+    name = tui.truncate(
+      areas[index].name,
+      max(frame.columns - 3 - tui.display_width(where_cut), frame.columns / 3),
+    )
+    line = "{wording.mark(cuts.is_whole())} {name} {where_cut}"
+    style = Style { color, reverse: has_focus and index == app.area }
+    frame.put(0, 1 + index - first, tui.truncate(line.trim_end(), frame.columns), style)
+  }
+
+  if end - first < areas.size {
+    frame.put(16, 0, "{first + 1}–{end} of {areas.size}", Style { dim: true })
+  }
+}
