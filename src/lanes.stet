@@ -42,8 +42,11 @@ fn draw_lane(edit frame: Frame, app: App, layout: Layout, index: Size) {
   put_line(edit frame, 1, "{book.pages.total} pp", wording.mm(book.spine), plain)
   put_line(edit frame, 2, "{book.pages.spare()} spare", "", dim)
   put_line(edit frame, 3, "{slice.from}–{slice.to} px", "", dim)
+  fits = book.title.fits()
+  verdict = Style { color: if fits { :green } else { :red } }
+  put_line(edit frame, 4, "{wording.mark(fits)} {wording.title_fit(book.title)}", "", verdict)
 
-  top = 4
+  top = 5
   if volume.stories.is_empty() {
     return put_line(edit frame, top, "no stories", "", Style { dim: true, reverse: has_focus })
   }

@@ -3,8 +3,9 @@ import ./cuts { Cuts }
 import ./pages { Pagination }
 import ./plan { Mm, Plan }
 import ./shelf { Shelf }
+import ./titles { TitleFit }
 
-pub data Book { pages: Pagination, spine: Mm }
+pub data Book { pages: Pagination, spine: Mm, title: TitleFit }
 
 // There's a book, and a slice of the shelf, for each of the plan's volumes, and cuts for each of
 // its areas.
@@ -18,6 +19,12 @@ pub fn Layout.of(plan: Plan) -> Layout {
         == book.pages.total * plan.binding.leaf_mm.units + 2 * plan.binding.covers_mm.units
   }
 
+  claim every book in result.books {
+    book.title.fits() == titles.are_inside(
+      book.title.lines, book.spine, plan.binding.spine_height_mm, plan.lettering,
+    )
+  }
+
   claim result.shelf.covers(plan.picture.width) and result.shelf.slices.size == plan.volumes.size
   claim every i, slice in result.shelf.slices { slice.width == result.books[i].spine }
   claim every gap in result.shelf.gaps { gap.width == plan.binding.gap_mm }
@@ -29,7 +36,9 @@ pub fn Layout.of(plan: Plan) -> Layout {
 
   books = plan.volumes.map(volume => {
     pagination = pages.paginate(volume.stories, plan.binding)
-    Book { pages: pagination, spine: pages.spine_width(pagination.total, plan.binding) }
+    spine = pages.spine_width(pagination.total, plan.binding)
+    title = TitleFit.of(volume.title, spine, plan.binding.spine_height_mm, plan.lettering)
+    Book { pages: pagination, spine, title }
   })
 
   spines = books.map(book => book.spine)

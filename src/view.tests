@@ -119,3 +119,9 @@ test "Tab goes to the areas, where the arrows leave the stories alone" {
   expect selected(after_typing("\tj")) == "✓ Moon"
   expect selected(after_typing("\tjL\t")) == "Ash 31"
 }
+
+test "a title stops fitting when its book gets too thin" {
+  expect after_typing("").text().count("✓ title fits") == 3
+  text = after_typing("lH").text()
+  expect text.contains("✗ 2 mm too wide") and text.contains("1 title too big")
+}
