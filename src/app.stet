@@ -14,6 +14,7 @@ pub data App {
   // A position in the list of protected areas, or 0 if that's empty.
   area: Size = 0,
   focus: Focus = :stories,
+  is_shelf_large: Bool = false,
   past: List<Version> = [],
   future: List<Version> = [],
 }

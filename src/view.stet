@@ -5,6 +5,7 @@ import ./app { App }
 import ./area_list
 import ./lanes
 import ./layout { Layout }
+import ./preview
 import ./wording
 
 table Direction | arrow: Key | letter: Char | capital: Char | lanes: Int | rows: Int {
@@ -18,9 +19,21 @@ table Direction | arrow: Key | letter: Char | capital: Char | lanes: Int | rows:
 pub fn show(edit app: App) {
   layout = Layout.of(app.plan)
   heading(app, layout)
-  ui.row(height: :fill, () => ui.canvas((edit frame) => area_list.draw(edit frame, app, layout)))
-  ui.canvas((edit frame) => lanes.draw(edit frame, app, layout))
-  ui.label("←↑↓→ select  Shift+←↑↓→ move  Tab areas  u undo  q quit", style: Style { dim: true })
+  if app.is_shelf_large {
+    ui.canvas((edit frame) => preview.draw(edit frame, app, layout))
+  } else {
+    ui.row(height: :weighted(4), gap: 2, () => {
+      ui.canvas(width: :weighted(5), (edit frame) => preview.draw(edit frame, app, layout))
+      ui.canvas(width: :weighted(3), (edit frame) => area_list.draw(edit frame, app, layout))
+    })
+
+    ui.canvas(height: :weighted(5), (edit frame) => lanes.draw(edit frame, app, layout))
+  }
+
+  ui.label(selection_details(app, layout))
+  ui.label("←↑↓→ select  Shift+←↑↓→ move  Tab areas  v shelf  u undo  q quit", style: Style {
+    dim: true,
+  })
 
   match app.focus {
     :stories => lane_keys(edit app)
@@ -28,6 +41,7 @@ pub fn show(edit app: App) {
   }
 
   if ui.is_pressed(:tab) { app.switch_focus() }
+  if ui.is_pressed(:char('v')) { app.is_shelf_large = not app.is_shelf_large }
   if ui.is_pressed(:char('u')) { app.undo() }
   if ui.is_pressed(:char('r')) { app.redo() }
   if ui.is_pressed(:char('q')) { ui.quit() }
@@ -45,6 +59,21 @@ fn heading(app: App, layout: Layout) {
       ui.label("✗ {problems.join(", ")}", style: Style { color: :red, bold: true })
     }
   })
+}
+
+// A lane or the list of areas may have had to shorten these.
+fn selection_details(app: App, layout: Layout) -> Text {
+  if app.focus is :areas {
+    area = app.plan.picture.areas.get(app.area) else return ""
+    cuts = layout.cuts[app.area]
+    verdict = if cuts.is_whole() { "whole" } else { wording.cuts_in_brief(cuts) }
+    return "{area.name}: {area.left}–{area.left + area.width} px, {verdict}"
+  }
+
+  (volume, row) = (app.cursor.volume, app.cursor.row)
+  story = app.plan.volumes[volume].stories.get(row) else return ""
+  range = layout.books[volume].pages.stories[row]
+  "{story.title}: volume {volume + 1}, pages {range.first}–{range.last}"
 }
 
 fn lane_keys(edit app: App) {

@@ -49,10 +49,10 @@ test "a lane shows its book's pages, thickness and slice" {
 }
 
 test "arrows and letters select the nearest story" {
-  expect selected(after_typing(up)) == "Ash 31"
-  expect selected(after_typing(down + down)) == "Birch 50"
-  expect selected(after_typing(down + right)) == "Cedar 200"
-  expect selected(after_typing("llllj")) == "Elm 80"
+  expect selected(after_typing(up)) == "1✓ Ash 31"
+  expect selected(after_typing(down + down)) == "1✓ Birch 50"
+  expect selected(after_typing(down + right)) == "2✓ Cedar 200"
+  expect selected(after_typing("llllj")) == "3✓ Elm 80"
 }
 
 test "a story moves between lanes and within one" {
@@ -66,7 +66,7 @@ test "a story moves between lanes and within one" {
 
 test "moving a story recalculates both books" {
   frame = after_typing("L")
-  expect selected(frame) == "Ash 31"
+  expect selected(frame) == "2✓ Ash 31"
   expect ["64 pp", "8.4 mm", "240 pp", "17.2 mm"].all(words => frame.text().contains(words))
 }
 
@@ -99,7 +99,7 @@ test "the lanes scroll to the selected story" {
   volumes = List.filled_by(12, i => Volume { title: "Part {i + 1}", stories })
   var screen = Screen(Plan { title: "Long", volumes })
   frame = screen.press("l".repeat(11) + end)
-  expect selected(frame) == "Tale 49 3" and frame.text().contains("12 Part 12")
+  expect selected(frame) == "12✓ Tale 49 3" and frame.text().contains("12 Part 12")
 }
 
 test "any plan can be drawn on a screen of any size" (plan: Plan, columns: u8, rows: u8) {
@@ -116,12 +116,17 @@ test "an area is flagged when a move brings a gap through it, and cleared by und
 }
 
 test "Tab goes to the areas, where the arrows leave the stories alone" {
-  expect selected(after_typing("\tj")) == "✓ Moon"
-  expect selected(after_typing("\tjL\t")) == "Ash 31"
+  expect selected(after_typing("\tj")) == "✓ Moon 1✓"
+  expect selected(after_typing("\tjL\t")) == "1✓ Ash 31"
 }
 
 test "a title stops fitting when its book gets too thin" {
   expect after_typing("").text().count("✓ title fits") == 3
   text = after_typing("lH").text()
   expect text.contains("✗ 2 mm too wide") and text.contains("1 title too big")
+}
+
+test "the last line but one says where the selection is" {
+  expect after_typing("j").text().contains("Birch: volume 1, pages 39–88")
+  expect after_typing("lH\t").text().contains("Moon: 1300–2300 px, cut at 1|2")
 }

@@ -1,0 +1,169 @@
+// Draws the books on their shelf, with the protected areas outlined, and ✗ where one is cut.
+//
+// A real gap is narrower than a cell, so each gets a whole column, and each spine is drawn from its
+// own slice. That way an outline is on the same spines here as it will be in print.
+import unicode
+import extra/tui { Color, Frame, Style }
+import ./app { App }
+import ./layout { Layout }
+import ./plan { Area }
+import ./titles { TitleFit }
+import ./wording
+
+// Enough for a volume's number and a mark.
+const min_spine_columns = 4
+
+// A terminal is short of rows, so the shelf may be drawn up to this much too wide.
+const max_stretch = 1.6
+
+const cloth = Color.rgb(70, 74, 88)
+const good = Color.rgb(140, 255, 160)
+const bad = Color.rgb(255, 96, 96)
+const chosen = Color.rgb(255, 230, 90)
+const cut_style = Style { color: :rgb(255, 255, 255), background: :rgb(210, 0, 0), bold: true }
+
+// Cells from `first` to `last`, both included.
+data Cells { first: Int, last: Int }
+
+// The picture's pixels from `from` up to `to`, spread over some cells.
+data Axis { from: Int, to: Int, cells: Int }
+
+// Returns the cells that these pixels touch, or none if they're off the axis.
+fn Axis.cells_of(self, start: Int, size: Int) -> Cells? {
+  (low, high) = (max(start, @from) - @from, min(start + size, @to) - @from)
+  if low >= high or @cells == 0 { return none }
+  pixels = @to - @from
+  Cells { first: low * @cells / pixels, last: (high * @cells).ceil_div(pixels) - 1 }
+}
+
+pub fn draw(edit frame: Frame, app: App, layout: Layout) {
+  // The last row is for the labels.
+  down = Axis {
+    from: layout.shelf.top_row,
+    to: app.plan.picture.height,
+    cells: max(frame.rows - 1, 0),
+  }
+
+  widths = spine_columns(app, layout, frame.columns, down.cells)
+  var left = left_edge(widths, app.cursor.volume, frame.columns)
+  for index, columns in widths {
+    if left + columns >= 0 and left < frame.columns {
+      slice = layout.shelf.slices[index]
+      spine = Spine { left, across: Axis { from: slice.from, to: slice.to, cells: columns }, down }
+      draw_book(edit frame, app, layout, index, spine)
+    }
+
+    left += columns + 1
+  }
+}
+
+fn spine_columns(app: App, layout: Layout, columns: Int, rows: Int) -> List<Int> {
+  // A cell is about twice as tall as it's wide.
+  true_columns = F64(layout.shelf.width) / F64(app.plan.binding.spine_height_mm) * F64(rows * 2)
+  room = min(F64(columns), true_columns * max_stretch) - F64(layout.shelf.gaps.size)
+  all_spines = F64(layout.books.sum(book => book.spine))
+  layout.books.map(book => {
+    max((F64(book.spine) / all_spines * room).to_int_clamped(0, columns), min_spine_columns)
+  })
+}
+
+// Centres the shelf, or if it's too long for that, the selected book.
+fn left_edge(widths: [Int], selected: Size, columns: Int) -> Int {
+  total = widths.sum() + widths.size - 1
+  if total <= columns { return (columns - total) / 2 }
+  middle = widths[..selected].sum() + selected + widths[selected] / 2
+  (columns / 2 - middle).clamp(columns - total, 0)
+}
+
+// Where one spine is on the screen, and which part of the picture it shows.
+data Spine { left: Int, across: Axis, down: Axis }
+
+fn draw_book(edit frame: Frame, app: App, layout: Layout, index: Size, spine: Spine) {
+  (columns, rows) = (spine.across.cells, spine.down.cells)
+  for row in 0..rows {
+    frame.put(spine.left, row, "░".repeat(columns), Style { color: cloth, background: cloth })
+  }
+
+  title = layout.books[index].title
+  if app.is_shelf_large { draw_title(edit frame, spine, title) }
+
+  for number, area in app.plan.picture.areas {
+    cuts = layout.cuts[number]
+    is_chosen = app.focus is :areas and number == app.area
+    draw_outline(
+      edit frame,
+      spine,
+      area,
+      if is_chosen { chosen } else if cuts.is_whole() { good } else { bad },
+    )
+
+    if cuts.gaps.has(index) and spine.down.cells_of(area.top, area.height) is some(cut) {
+      for row in cut.first..=cut.last { frame.put(spine.left + columns, row, "✗", cut_style) }
+    }
+
+    if cuts.is_trimmed and rows > 0 and spine.across.cells_of(area.left, area.width) is some(cut) {
+      for column in cut.first..=cut.last { frame.put(spine.left + column, 0, "✗", cut_style) }
+    }
+  }
+
+  label = "{index + 1}{wording.mark(title.fits())}"
+  style = Style {
+    color: if title.fits() { :green } else { :red },
+    reverse: index == app.cursor.volume,
+  }
+
+  frame.put(spine.left + max(columns - label.char_count(), 0) / 2, rows, label, style)
+}
+
+// The first line is on the right, as it is when a title reads downward.
+fn draw_title(edit frame: Frame, spine: Spine, title: TitleFit) {
+  (columns, rows) = (spine.across.cells, spine.down.cells)
+  lines = title.lines.first_items(columns / 2)
+  for number, line in lines {
+    letters = unicode.graphemes(tui.truncate(line, rows)).map(letter => Text(letter))
+    column = (columns + 2 * lines.size) / 2 - 2 * number - 2
+    top = (rows - letters.size) / 2
+    color = if title.fits() { Color.rgb(255, 255, 255) } else { bad }
+    for offset, letter in letters { spine.write(edit frame, column, top + offset, letter, color) }
+  }
+}
+
+table border(top: Bool, bottom: Bool, left: Bool, right: Bool) -> Str? {
+  true  | true  | true  | true  => "□"
+  true  | true  | true  | _     => "["
+  true  | true  | _     | true  => "]"
+  true  | true  | _     | _     => "="
+  _     | _     | true  | true  => "║"
+  true  | _     | true  | _     => "┌"
+  true  | _     | _     | true  => "┐"
+  _     | true  | true  | _     => "└"
+  _     | true  | _     | true  => "┘"
+  false | false | false | false => none
+  _     | _     | false | false => "─"
+  _     | _     | _     | _     => "│"
+}
+
+// An outline is left open where the area goes on past the edge of the spine.
+fn draw_outline(edit frame: Frame, spine: Spine, area: Area, color: Color) {
+  columns = spine.across.cells_of(area.left, area.width) else return
+  rows = spine.down.cells_of(area.top, area.height) else return
+  has_left = area.left >= spine.across.from
+  has_right = area.left + area.width <= spine.across.to
+  for row in rows.first..=rows.last {
+    for column in columns.first..=columns.last {
+      is_left = has_left and column == columns.first
+      is_right = has_right and column == columns.last
+      if border(row == rows.first, row == rows.last, is_left, is_right) is some(line) {
+        spine.write(edit frame, column, row, line, color)
+      }
+    }
+  }
+
+  if tui.display_width(area.name) < columns.last - columns.first {
+    spine.write(edit frame, columns.first + 1, rows.first, area.name, color)
+  }
+}
+
+fn Spine.write(self, edit frame: Frame, column: Int, row: Int, text: Str, color: Color) {
+  frame.put(@left + column, row, text, Style { color, background: cloth, bold: true })
+}
