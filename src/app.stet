@@ -1,4 +1,5 @@
 // The state of the interface, and what the designer can do to it.
+import ./artwork { Artwork }
 import ./plan { Place, Plan }
 
 // What undo goes back to.
@@ -9,6 +10,7 @@ pub type Focus = stories | areas
 pub data App {
   // The state is copied at every key, so what's large is shared.
   plan: Frozen<Plan>,
+  artwork: Frozen<Artwork>? = none,
   // In an empty lane the row is 0.
   cursor: Place = Place {},
   // A position in the list of protected areas, or 0 if that's empty.

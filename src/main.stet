@@ -40,7 +40,12 @@ fn main() -> u8 {
     return io.report(1, "spines: can't read plan.json: {e}")
   }
 
+  artwork = files.read_artwork(folder) catch e {
+    return io.report(1, "spines: can't read picture.ppm: {e}")
+  }
+
   var app = App.new(saved else Plan.new())
+  app.artwork = artwork.map(colors => Frozen.of(colors))
   ending = run_on_screen(edit app) catch e {
     return io.report(1, "spines: can't use the terminal: {e}")
   }

@@ -42,3 +42,9 @@ test "a file that isn't a plan is refused" {
   Fs.files["set/plan.json"] = copy "shopping list".bytes
   expect main() == 1 and Log.lines.any(line => line.contains("can't read plan.json"))
 }
+
+test "a damaged picture is refused" {
+  run_as_written()
+  Fs.files["set/picture.ppm"] = copy "P6 9 9 255 abc".bytes
+  expect main() == 1 and Log.lines == ["spines: can't read picture.ppm: it's cut short"]
+}

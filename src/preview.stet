@@ -5,6 +5,7 @@
 import unicode
 import extra/tui { Color, Frame, Style }
 import ./app { App }
+import ./artwork { Rgb }
 import ./layout { Layout }
 import ./plan { Area }
 import ./titles { TitleFit }
@@ -16,7 +17,12 @@ const min_spine_columns = 4
 // A terminal is short of rows, so the shelf may be drawn up to this much too wide.
 const max_stretch = 1.6
 
-const cloth = Color.rgb(70, 74, 88)
+const sample_points = [(0.25, 0.25), (0.75, 0.25), (0.25, 0.75), (0.75, 0.75)]
+
+// The picture if there's no artwork, and a spine above the top of the picture.
+const cloth = Rgb { red: 70, green: 80, blue: 110 }
+const bare = Rgb { red: 150, green: 145, blue: 135 }
+
 const good = Color.rgb(140, 255, 160)
 const bad = Color.rgb(255, 96, 96)
 const chosen = Color.rgb(255, 230, 90)
@@ -36,6 +42,8 @@ fn Axis.cells_of(self, start: Int, size: Int) -> Cells? {
   Cells { first: low * @cells / pixels, last: (high * @cells).ceil_div(pixels) - 1 }
 }
 
+fn Axis.pixel_at(self, cell: F64) -> F64 { F64(@from) + F64(@to - @from) * cell / F64(@cells) }
+
 pub fn draw(edit frame: Frame, app: App, layout: Layout) {
   // The last row is for the labels.
   down = Axis {
@@ -49,8 +57,14 @@ pub fn draw(edit frame: Frame, app: App, layout: Layout) {
   for index, columns in widths {
     if left + columns >= 0 and left < frame.columns {
       slice = layout.shelf.slices[index]
-      spine = Spine { left, across: Axis { from: slice.from, to: slice.to, cells: columns }, down }
-      draw_book(edit frame, app, layout, index, spine)
+      spine = Spine {
+        app,
+        left,
+        across: Axis { from: slice.from, to: slice.to, cells: columns },
+        down,
+      }
+
+      draw_book(edit frame, layout, index, spine)
     }
 
     left += columns + 1
@@ -76,12 +90,13 @@ fn left_edge(widths: [Int], selected: Size, columns: Int) -> Int {
 }
 
 // Where one spine is on the screen, and which part of the picture it shows.
-data Spine { left: Int, across: Axis, down: Axis }
+data Spine { app: read App, left: Int, across: Axis, down: Axis }
 
-fn draw_book(edit frame: Frame, app: App, layout: Layout, index: Size, spine: Spine) {
+fn draw_book(edit frame: Frame, layout: Layout, index: Size, spine: Spine) {
+  app = spine.app
   (columns, rows) = (spine.across.cells, spine.down.cells)
   for row in 0..rows {
-    frame.put(spine.left, row, "░".repeat(columns), Style { color: cloth, background: cloth })
+    for column in 0..columns { draw_picture(edit frame, spine, column, row) }
   }
 
   title = layout.books[index].title
@@ -164,6 +179,41 @@ fn draw_outline(edit frame: Frame, spine: Spine, area: Area, color: Color) {
   }
 }
 
-fn Spine.write(self, edit frame: Frame, column: Int, row: Int, text: Str, color: Color) {
-  frame.put(@left + column, row, text, Style { color, background: cloth, bold: true })
+// Each cell shows two patches of the picture, one above the other.
+fn draw_picture(edit frame: Frame, spine: Spine, column: Int, row: Int) {
+  style = Style {
+    color: on_screen(spine.patch(column, 2 * row)),
+    background: on_screen(spine.patch(column, 2 * row + 1)),
+  }
+
+  frame.put(spine.left + column, row, if spine.app.artwork is none { "░" } else { "▀" }, style)
 }
+
+// Returns the average of a few points in half of a cell.
+fn Spine.patch(self, column: Int, half_row: Int) -> Rgb {
+  picture = @app.plan.picture
+  artwork.mix(sample_points.map(((right, below)) => {
+    x = @across.pixel_at(F64(column) + right) / F64(picture.width)
+    y = @down.pixel_at((F64(half_row) + below) / 2.0) / F64(picture.height)
+    if y < 0.0 {
+      bare
+    } else if @app.artwork is some(colors) {
+      colors.color_at(x, y)
+    } else {
+      cloth
+    }
+  }))
+}
+
+// The picture shows through behind the text, but darker, so that the text can be read.
+fn Spine.write(self, edit frame: Frame, column: Int, row: Int, text: Str, color: Color) {
+  var at = column
+  for letter in unicode.graphemes(text) {
+    behind =
+      artwork.mix([@patch(at, 2 * row), @patch(at, 2 * row + 1), Rgb { red: 0, green: 0, blue: 0 }])
+    frame.put(@left + at, row, letter, Style { color, background: on_screen(behind), bold: true })
+    at += tui.display_width(letter)
+  }
+}
+
+fn on_screen(color: Rgb) -> Color { :rgb(color.red, color.green, color.blue) }

@@ -57,3 +57,17 @@ test "the large shelf has the titles down the spines" {
 test "any plan can be drawn at any size" (plan: Plan, columns: u8, rows: u8, is_shelf_large: Bool) {
   expect drawn(App { ..App.new(plan), is_shelf_large }, (Int(columns), Int(rows))).size <= rows
 }
+
+test "each spine shows its own slice of the artwork" {
+  // Three bands of grey, which meet in the gaps.
+  ppm = "P6 40 1 255 " + "aaa".repeat(11) + "bbb".repeat(18) + "ccc".repeat(11)
+  plan = Plan { ..three_volumes(), picture: Picture { width: 4000, height: 10_000 } }
+  app = App { ..App.new(plan), artwork: Frozen.of(artwork.Artwork.from_ppm(ppm)) }
+  var frame = Frame.new((14, 2))
+  draw(edit frame, app, Layout.of(plan))
+
+  painted = frame.runs()[0].filter(run => not run.text.is_blank())
+  expect painted.map(run => run.text) == ["▀▀▀▀", "▀▀▀▀", "▀▀▀▀"]
+  expect painted.map(run => run.style.color)
+    == [:rgb('a', 'a', 'a'), :rgb('b', 'b', 'b'), :rgb('c', 'c', 'c')]
+}
