@@ -7,9 +7,14 @@ data Version { plan: Frozen<Plan>, cursor: Place }
 
 pub type Focus = stories | areas
 
+pub type Dialog = confirm_quit | confirm_overwrite
+pub type Notice = done(Text) | failed(Text)
+
 pub data App {
   // The state is copied at every key, so what's large is shared.
   plan: Frozen<Plan>,
+  // What plan.json held when it was last read or saved.
+  saved: Frozen<Plan>?,
   artwork: Frozen<Artwork>? = none,
   // In an empty lane the row is 0.
   cursor: Place = Place {},
@@ -17,11 +22,22 @@ pub data App {
   area: Size = 0,
   focus: Focus = :stories,
   is_shelf_large: Bool = false,
+  dialog: Dialog? = none,
+  // It's shown until the next key.
+  notice: Notice? = none,
   past: List<Version> = [],
   future: List<Version> = [],
 }
 
-pub fn App.new(plan: Plan) -> App { App { plan: Frozen.of(plan) } }
+// With no saved plan, this starts an empty one.
+pub fn App.new(saved: Plan?) -> App {
+  plan = Frozen.of(saved else Plan.new())
+  App { plan, saved: if saved is none { none } else { plan } }
+}
+
+pub fn App.has_unsaved_changes(self) -> Bool {
+  if @saved is some(saved) { @plan.value != saved.value } else { @plan.value != Plan.new() }
+}
 
 // Puts the cursor on the story that's nearest to this place.
 pub fn App.select(edit self, volume: Int, row: Int) {

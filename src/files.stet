@@ -1,7 +1,10 @@
 // The files in a set's folder.
 import io
+import json
 import ./artwork { Artwork }
+import ./layout { Layout }
 import ./plan { Plan }
+import ./reports
 
 // Returns none if the folder has no plan yet.
 pub fn read_plan(folder: Path) -> Plan? {
@@ -13,4 +16,44 @@ pub fn read_plan(folder: Path) -> Plan? {
 pub fn read_artwork(folder: Path) -> Artwork? {
   bytes = io.read("{folder}/picture.ppm") catch io.Error { reason: :missing, .. } { return none }
   Artwork.from_ppm(bytes)
+}
+
+// Someone else has changed plan.json since this program last read it or saved it.
+pub data ChangedElsewhere {}
+
+// What a save may write over: the plan that was last read or saved, if any, or whatever is there.
+pub type Replacing = known(Frozen<Plan>?) | anything
+
+// Saves the plan, and then the reports that follow from it. `on_plan_saved` is called in between,
+// since the plan stays saved if a report fails.
+pub fn save(folder: Path, plan: Plan, replacing: Replacing, on_plan_saved: fn()) {
+  layout = Layout.of(plan)
+  io.make_folders(folder)
+  _lock = io.lock("{folder}/", wait: 2s)
+  if replacing is :known(known) and has_other_work(folder, plan, known) { fail ChangedElsewhere {} }
+
+  // The old reports go first, so that a crash can't leave them beside a plan that they don't fit.
+  io.remove("{folder}/contents.txt")
+  io.remove("{folder}/slices.csv")
+  io.save("{folder}/plan.json", plan.to_json())
+  on_plan_saved()
+  io.save("{folder}/contents.txt", reports.contents(plan, layout))
+  io.save("{folder}/slices.csv", reports.slices(plan, layout))
+}
+
+fn has_other_work(folder: Path, plan: Plan, known: Frozen<Plan>?) -> Bool {
+  found = read_plan(folder) catch json.Error(_) { return true }
+  found is some(other) and other != plan and not (known is some(ours) and ours.value == other)
+}
+
+// Keeps unsaved work in a new file beside the plan, and returns its path.
+pub fn rescue(folder: Path, plan: Plan) -> Path {
+  io.make_folders(folder)
+  var number = 0
+  loop {
+    number += 1
+    path: Path = "{folder}/unsaved-{number}.json"
+    io.save_new(path, plan.to_json()) catch io.Error { reason: :exists, .. } { continue }
+    return path
+  }
 }

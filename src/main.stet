@@ -21,16 +21,26 @@ Options is cli.Cli { folder as "FOLDER" }
 const time_to_stop = 5s
 
 // Takes over the terminal, runs the view until it ends, and then puts the terminal back.
-fn run_on_screen(edit app: App) -> ui.Ending {
+fn run_on_screen(edit app: App, folder: Path) -> ui.Ending {
   (ending, received) = terminal.full_screen(time_to_stop, screen => with ScreenIo = screen.io() {
     ui.run(edit app, (edit draft, edit provider) => with ui.View = edit provider {
-      view.show(edit draft)
+      view.show(edit draft, folder)
     })
   })
 
   // If a signal stopped the program, it exits by that signal once main has returned.
   if received is some(signal) { Signals.exit_with_signal(signal) }
   ending
+}
+
+// The designer hasn't chosen between this plan and the saved one, so both are kept.
+fn keep_unsaved(plan: Plan, folder: Path) {
+  path = files.rescue(folder, plan) catch e {
+    Console.print(plan.to_json())
+    return Log.line("spines: can't keep your unsaved plan, so it's printed above: {e}")
+  }
+
+  Log.line("spines: your unsaved plan is in {path}. To use it, rename it to plan.json.")
 }
 
 fn main() -> u8 {
@@ -44,12 +54,13 @@ fn main() -> u8 {
     return io.report(1, "spines: can't read picture.ppm: {e}")
   }
 
-  var app = App.new(saved else Plan.new())
+  var app = App.new(saved)
   app.artwork = artwork.map(colors => Frozen.of(colors))
-  ending = run_on_screen(edit app) catch e {
+  ending = run_on_screen(edit app, folder) catch e {
     return io.report(1, "spines: can't use the terminal: {e}")
   }
 
+  if ending is :interrupted and app.has_unsaved_changes() { keep_unsaved(app.plan, folder) }
   match ending {
     :quit => 0
     :interrupted => 130  // as a shell reports Ctrl-C

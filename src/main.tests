@@ -2,9 +2,10 @@
 import sockets { FakeSignals }
 import system { FakeDisk, FakeEnv, FakeLog, FakeStdin, FakeStdout }
 import unix { FakeTerminal }
+import ./samples { three_volumes }
 
 with Env = FakeEnv { vars: Map(), arguments: ["set"] },
-  Fs, Disk = FakeDisk.new(),
+  Fs, Disk, FileInfo, FileControl = FakeDisk.new(),
   Log = FakeLog.new(),
   Signals = FakeSignals.new(),
   Stdin = FakeStdin { input: [], stays_open: true },
@@ -19,10 +20,12 @@ test "q quits, and the terminal is put back" {
   expect Stdout.out.contains("Collected Works")
 }
 
-test "Ctrl-C isn't a success" {
+test "Ctrl-C isn't a success, and keeps unsaved work, even from a dialog" {
   run_as_written()
-  Stdin.after(1s, "\x03")
-  expect main() == 130
+  Fs.files["set/plan.json"] = three_volumes().to_json().into_bytes()
+  Stdin.after(1s, each("L", "Lq"))
+  Stdin.after(2s, "\x03")
+  expect main() == 130 and Fs.files.has("set/unsaved-1.json")
 }
 
 test "the terminal is put back after SIGTERM" {
@@ -47,4 +50,25 @@ test "a damaged picture is refused" {
   run_as_written()
   Fs.files["set/picture.ppm"] = copy "P6 9 9 255 abc".bytes
   expect main() == 1 and Log.lines == ["spines: can't read picture.ppm: it's cut short"]
+}
+
+test "a hangup keeps unsaved work beside the plan, and overwrites nothing" {
+  run_as_written()
+  Fs.files["set/plan.json"] = three_volumes().to_json().into_bytes()
+  Fs.files["set/unsaved-1.json"] = copy "earlier".bytes
+  Stdin.after(1s, "L")
+  Signals.after(2s, :hup)
+  _ = main()
+  expect files.read_plan("set") == three_volumes() and Fs.files["set/unsaved-1.json"] == "earlier"
+  expect Plan.from_json(Fs.files["set/unsaved-2.json"]).volumes[1].stories[0].title == "Ash"
+}
+
+test "unsaved work that can't be kept is printed" {
+  run_as_written()
+  Fs.files["set/plan.json"] = three_volumes().to_json().into_bytes()
+  Fs.free_bytes = 0
+  Stdin.after(1s, "L")
+  Signals.after(2s, :term)
+  _ = main()
+  expect Stdout.out.contains(`"title": "Ash"`)
 }

@@ -1,8 +1,10 @@
 // What the screen shows, and what each key does.
+import io
 import extra/term_ui as ui
 import extra/tui { Key, Style }
 import ./app { App }
 import ./area_list
+import ./files
 import ./lanes
 import ./layout { Layout }
 import ./preview
@@ -16,7 +18,12 @@ table Direction | arrow: Key | letter: Char | capital: Char | lanes: Int | rows:
 }
 
 // This runs several times for each key, so the state may only change inside a handler.
-pub fn show(edit app: App) {
+pub fn show(edit app: App, folder: Path) {
+  ui.intercept_keys(_ => {
+    app.notice = none
+    false
+  })
+
   layout = Layout.of(app.plan)
   heading(app, layout)
   if app.is_shelf_large {
@@ -30,10 +37,16 @@ pub fn show(edit app: App) {
     ui.canvas(height: :weighted(5), (edit frame) => lanes.draw(edit frame, app, layout))
   }
 
-  ui.label(selection_details(app, layout))
-  ui.label("←↑↓→ select  Shift+←↑↓→ move  Tab areas  v shelf  u undo  q quit", style: Style {
-    dim: true,
-  })
+  match app.notice {
+    some(:done(message)) => ui.text(message, style: Style { color: :green })
+    some(:failed(message)) => ui.text(message, style: Style { color: :red, bold: true })
+    none => ui.label(selection_details(app, layout))
+  }
+
+  ui.label(
+    "←↑↓→ select  Shift+←↑↓→ move  Tab areas  v shelf  u undo  s save  q quit",
+    style: Style { dim: true },
+  )
 
   match app.focus {
     :stories => lane_keys(edit app)
@@ -44,7 +57,57 @@ pub fn show(edit app: App) {
   if ui.is_pressed(:char('v')) { app.is_shelf_large = not app.is_shelf_large }
   if ui.is_pressed(:char('u')) { app.undo() }
   if ui.is_pressed(:char('r')) { app.redo() }
-  if ui.is_pressed(:char('q')) { ui.quit() }
+  if ui.is_pressed(:char('s')) { _ = save(edit app, folder, :known(app.saved)) }
+  if ui.is_pressed(:char('q')) {
+    if app.has_unsaved_changes() { app.dialog = :confirm_quit } else { ui.quit() }
+  }
+
+  match app.dialog {
+    some(:confirm_quit) => quit_dialog(edit app, folder)
+    some(:confirm_overwrite) => overwrite_dialog(edit app, folder)
+    none => {}
+  }
+}
+
+// Returns whether everything was saved. If it wasn't, the screen says why.
+fn save(edit app: App, folder: Path, replacing: files.Replacing) -> Bool {
+  app.dialog = none
+  plan = app.plan
+  files.save(folder, plan, replacing, () => app.saved = plan) catch e {
+    match e {
+      files.ChangedElsewhere(_) => app.dialog = :confirm_overwrite
+      io.Error(problem) => app.notice = :failed("The save didn't finish: {problem}")
+    }
+
+    return false
+  }
+
+  app.notice = :done("Saved plan.json, contents.txt and slices.csv.")
+  true
+}
+
+fn quit_dialog(edit app: App, folder: Path) {
+  ui.dialog("quit", "Save your changes?", width: :fixed(60), () => {
+    if ui.is_pressed(:char('s'), help: "save and quit")
+        and save(edit app, folder, :known(app.saved)) {
+      ui.quit()
+    }
+
+    if ui.is_pressed(:char('d'), help: "discard them") { ui.quit() }
+    if ui.is_pressed(:escape, help: "go back") { app.dialog = none }
+    ui.key_help()
+  })
+}
+
+fn overwrite_dialog(edit app: App, folder: Path) {
+  ui.dialog("overwrite", "plan.json has been changed by someone else", width: :fixed(60), () => {
+    if ui.is_pressed(:char('o'), help: "overwrite their changes") {
+      _ = save(edit app, folder, :anything)
+    }
+
+    if ui.is_pressed(:escape, help: "go back") { app.dialog = none }
+    ui.key_help()
+  })
 }
 
 // The problems are counted here, since the lists below may have scrolled past them.
@@ -52,6 +115,7 @@ fn heading(app: App, layout: Layout) {
   problems = wording.problems(layout)
   ui.row(gap: 2, () => {
     ui.label(app.plan.title, style: Style { bold: true }, width: :fill)
+    if app.has_unsaved_changes() { ui.label("unsaved", style: Style { color: :yellow }) }
     ui.label("shelf {wording.mm(layout.shelf.width)}")
     if problems.is_empty() {
       ui.label("✓ no problems", style: Style { color: :green })

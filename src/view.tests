@@ -1,7 +1,11 @@
 // A Session runs the view with no terminal.
+import system { FakeDisk }
 import ./plan { Plan, Story, Volume }
 import ./samples { three_volumes }
 
+with Fs, Disk, FileInfo, FileControl = FakeDisk.new()
+
+const escape = "\x1b"
 const up = "\x1b[A"
 const down = "\x1b[B"
 const right = "\x1b[C"
@@ -16,7 +20,7 @@ fn Screen.new(plan: Plan, size: (Int, Int) = (80, 24)) -> Screen {
 
 fn Screen.press(edit self, keys: Str) -> tui.Frame {
   @session.send_keys(keys, uses_alt: false)
-  @session.render((edit provider) => with ui.View = edit provider { show(edit @app) })
+  @session.render((edit provider) => with ui.View = edit provider { show(edit @app, "set") })
 }
 
 fn after_typing(keys: Str) -> tui.Frame {
@@ -129,4 +133,47 @@ test "a title stops fitting when its book gets too thin" {
 test "the last line but one says where the selection is" {
   expect after_typing("j").text().contains("Birch: volume 1, pages 39–88")
   expect after_typing("lH\t").text().contains("Moon: 1300–2300 px, cut at 1|2")
+}
+
+test "s saves what the screen shows" {
+  var screen = Screen(three_volumes())
+  expect screen.press("L").text().contains("unsaved")
+  text = screen.press("s").text()
+  expect text.contains("Saved plan.json") and not text.contains("unsaved")
+  expect files.read_plan("set") == screen.app.plan.value
+  expect io.read_text("set/slices.csv").contains("spine,2,Middle,240,10.6,17.2,100,1060,1720,")
+  expect io.read_text("set/contents.txt").contains("Middle\n\nContents\n\nAsh .")
+  expect not screen.press("j").text().contains("Saved")
+}
+
+test "quitting asks first if there's unsaved work" {
+  var screen = Screen(three_volumes())
+  expect screen.press("Lq").text().contains("Save your changes?")
+  _ = screen.press(escape)
+  expect not screen.session.has_quit()
+
+  answer = each("s", "d")
+  _ = screen.press("q" + answer)
+  expect screen.session.has_quit() and io.exists("set/plan.json") == (answer == "s")
+}
+
+test "a save that fails says so, and doesn't quit" {
+  Fs.free_bytes = 0
+  var screen = Screen(three_volumes())
+  text = screen.press("Lqs").text()
+  expect text.contains("The save didn't finish") and text.contains("unsaved")
+  expect not screen.session.has_quit()
+}
+
+test "someone else's changes are only overwritten after o" {
+  var screen = Screen(three_volumes())
+  _ = screen.press("s")
+  theirs = each(Plan.new().to_json(), Text("half an edit"))
+  io.save("set/plan.json", theirs)
+  expect screen.press("Ls").text().contains("changed by someone else")
+  _ = screen.press(escape)
+  expect io.read_text("set/plan.json") == theirs
+
+  _ = screen.press("so")
+  expect files.read_plan("set") == screen.app.plan.value
 }

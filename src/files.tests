@@ -1,0 +1,59 @@
+import sim
+import system { FakeDisk }
+import tasks
+import ./plan { Place }
+import ./samples { three_volumes }
+
+with Fs, Disk, FileInfo, FileControl = FakeDisk.new()
+
+fn with_first_story_in(volume: Size) -> Plan {
+  var plan = three_volumes()
+  plan.move_story(Place {}, Place { volume })
+  plan
+}
+
+// Whether the folder has this plan, and no report of any other.
+fn holds(plan: Plan) -> Bool {
+  layout = Layout.of(plan)
+  (Fs.files.get("set/plan.json") is some(saved) and saved == plan.to_json())
+    and (Fs.files.get("set/slices.csv") is not some(slices)
+      or slices == reports.slices(plan, layout))
+    and (Fs.files.get("set/contents.txt") is not some(contents)
+      or contents == reports.contents(plan, layout))
+}
+
+test "no crash or failure loses the plan, or leaves reports that don't fit it" {
+  (before, after) = (three_volumes(), with_first_story_in(1))
+  save("set", before, :known(none), () => {})
+
+  is_saved = simulate(() => sim.with_crashes(() => {
+    expect holds(before) or holds(after)
+    save("set", after, :known(Frozen.of(before)), () => {}) catch _ { return false }
+    true
+  }))
+
+  Disk.restart(Sim.below(9))
+  expect holds(after) or (holds(before) and not is_saved)
+  expect not is_saved or (Fs.files.has("set/slices.csv") and Fs.files.has("set/contents.txt"))
+}
+
+test "of two copies that save at once, one is told of the other" {
+  before = three_volumes()
+  save("set", before, :known(none), () => {})
+  volumes: List<Size> = [1, 2]
+  has_saved = tasks.map(volumes, volume => {
+    save(
+      "set",
+      with_first_story_in(volume),
+      :known(Frozen.of(three_volumes())),
+      () => {},
+    ) catch ChangedElsewhere(_) {
+      return false
+    }
+
+    true
+  })
+
+  expect has_saved[0] != has_saved[1]
+  expect holds(with_first_story_in(if has_saved[0] { 1 } else { 2 }))
+}
