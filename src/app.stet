@@ -1,5 +1,6 @@
 // The state of the interface, and what the designer can do to it.
 import ./artwork { Artwork }
+import ./forms { Form, Subject }
 import ./plan { Place, Plan }
 
 // What undo goes back to.
@@ -7,7 +8,7 @@ data Version { plan: Frozen<Plan>, cursor: Place }
 
 pub type Focus = stories | areas
 
-pub type Dialog = confirm_quit | confirm_overwrite
+pub type Dialog = confirm_quit | confirm_overwrite | form(Form)
 pub type Notice = done(Text) | failed(Text)
 
 pub data App {
@@ -39,6 +40,8 @@ pub fn App.has_unsaved_changes(self) -> Bool {
   if @saved is some(saved) { @plan.value != saved.value } else { @plan.value != Plan.new() }
 }
 
+fn App.has_story(self) -> Bool { not @plan.volumes[@cursor.volume].stories.is_empty() }
+
 // Puts the cursor on the story that's nearest to this place.
 pub fn App.select(edit self, volume: Int, row: Int) {
   lane = volume.clamp(0, @plan.volumes.size - 1)
@@ -66,7 +69,7 @@ pub fn App.change_to(edit self, take changed: Plan) {
 // Moves the selected story by some lanes and rows, and the cursor with it. In a shorter lane it
 // goes to the end.
 pub fn App.move_story(edit self, across: Int, down: Int) {
-  if @plan.volumes[@cursor.volume].stories.is_empty() { return }
+  if not @has_story() { return }
   volume = Size.of(@cursor.volume + across) else return
   target = @plan.volumes.get(volume) else return
   last_row = if across == 0 { target.stories.size - 1 } else { target.stories.size }
@@ -76,6 +79,55 @@ pub fn App.move_story(edit self, across: Int, down: Int) {
   changed.move_story(@cursor, to)
   @change_to(changed)
   @cursor = to
+}
+
+pub fn App.open_form(edit self, subject: Subject) { @dialog = :form(Form.new(subject, @plan)) }
+
+// A new story goes below the selected one.
+pub fn App.add_story(edit self) {
+  row = if @has_story() { @cursor.row + 1 } else { 0 }
+  @open_form(:new_story(Place { ..@cursor, row }))
+}
+
+pub fn App.edit_story(edit self) {
+  if @has_story() { @open_form(:story(@cursor)) }
+}
+
+// Applies the form and closes it, or leaves it open with its mistake.
+pub fn App.submit(edit self, form: Form) {
+  changed = form.applied_to(@plan.value) catch mistake {
+    @dialog = :form(Form { ..form, mistake })
+    return
+  }
+
+  @dialog = none
+  @change_to(changed)
+  match form.subject {
+    :new_story(place) => @cursor = place
+    :new_volume(index) => @select(index, 0)
+    :story(_) | :volume(_) => {}
+  }
+}
+
+pub fn App.remove_story(edit self) {
+  if not @has_story() { return }
+  var changed = @plan.value
+  story = changed.volumes[@cursor.volume].stories.remove(@cursor.row)
+  @change_to(changed)
+  @notice = :done("Removed {story.title}. Press u to undo.")
+}
+
+pub fn App.remove_volume(edit self) {
+  if @has_story() {
+    @notice = :failed("Move this volume's stories out first.")
+  } else if @plan.volumes.size == 1 {
+    @notice = :failed("A set needs at least one volume.")
+  } else {
+    var changed = @plan.value
+    volume = changed.volumes.remove(@cursor.volume)
+    @change_to(changed)
+    @notice = :done("Removed {volume.title}. Press u to undo.")
+  }
 }
 
 pub fn App.undo(edit self) {

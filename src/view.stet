@@ -5,6 +5,7 @@ import extra/tui { Key, Style }
 import ./app { App }
 import ./area_list
 import ./files
+import ./forms { Form }
 import ./lanes
 import ./layout { Layout }
 import ./preview
@@ -65,6 +66,7 @@ pub fn show(edit app: App, folder: Path) {
   match app.dialog {
     some(:confirm_quit) => quit_dialog(edit app, folder)
     some(:confirm_overwrite) => overwrite_dialog(edit app, folder)
+    some(:form(form)) => form_dialog(edit app, form)
     none => {}
   }
 }
@@ -84,6 +86,36 @@ fn save(edit app: App, folder: Path, replacing: files.Replacing) -> Bool {
 
   app.notice = :done("Saved plan.json, contents.txt and slices.csv.")
   true
+}
+
+fn form_dialog(edit app: App, take form: Form) {
+  label_columns = form.entries.map(entry => entry.field.label.size).max() else 0
+  ui.dialog("form", copy form.heading, width: :fixed(64), () => {
+    var is_submitted = false
+    for edit entry in form.entries {
+      ui.row(gap: 2, () => {
+        ui.label(
+          entry.field.label,
+          style: Style { bold: ui.has_focus(entry.field.name) },
+          width: :fixed(label_columns),
+        )
+        if ui.text_input(entry.field.name, edit entry.text) { is_submitted = true }
+      })
+    }
+
+    if form.mistake is some(mistake) { ui.text(mistake.message, style: Style { color: :red }) }
+    ui.label("Enter accept  Tab next field  Ctrl-U clear  Esc cancel", style: Style { dim: true })
+
+    app.dialog = :form(form)
+    if is_submitted {
+      app.submit(form)
+      if app.dialog is some(:form(refused)) and refused.mistake is some(mistake) {
+        ui.focus(mistake.field.name)
+      }
+    }
+
+    if ui.is_pressed(:escape) { app.dialog = none }
+  })
 }
 
 fn quit_dialog(edit app: App, folder: Path) {
@@ -153,6 +185,12 @@ fn lane_keys(edit app: App) {
 
   if ui.is_pressed(:home) { app.select(app.cursor.volume, 0) }
   if ui.is_pressed(:end) { app.select(app.cursor.volume, Int.max_value()) }
+  if ui.is_pressed(:char('a')) { app.add_story() }
+  if ui.is_pressed(:char('e')) or ui.is_pressed(:enter) { app.edit_story() }
+  if ui.is_pressed(:char('x')) or ui.is_pressed(:delete) { app.remove_story() }
+  if ui.is_pressed(:char('n')) { app.open_form(:new_volume(app.cursor.volume + 1)) }
+  if ui.is_pressed(:char('t')) { app.open_form(:volume(app.cursor.volume)) }
+  if ui.is_pressed(:char('X')) { app.remove_volume() }
 }
 
 fn area_keys(edit app: App) {

@@ -177,3 +177,28 @@ test "someone else's changes are only overwritten after o" {
   _ = screen.press("so")
   expect files.read_plan("set") == screen.app.plan.value
 }
+
+test "stories are added, edited and removed" {
+  expect order_after("aFir\t12\r") == "AFB|C|DE"
+  expect selected(after_typing("aFir\t12\r")) == "1✓ Fir 12"
+  expect selected(after_typing("jes\t\x155\r")) == "1✗ Birchs 5"  // 7.6 mm is too thin.
+  expect order_after("jxxxe") == "|C|DE" and order_after("xxaQuince\t1\r") == "Q|C|DE"
+  expect order_after("xaFir\t12\ruu") == "AB|C|DE"
+}
+
+test "a form with a mistake stays open at that field" {
+  expect after_typing("aFir\r").text().contains("Pages must be a whole number")
+  expect after_typing("a \t3\r").text().contains("Title must be one line")
+  expect order_after("aFir\r12\r") == "AFB|C|DE"
+  expect order_after("aFir\t{each("0", "-1", "1.5", "99999999999999999999")}\r") == "AB|C|DE"
+  expect order_after("aFir\t12" + escape + "L") == "B|AC|DE"
+}
+
+test "volumes are added and retitled, and only an empty one is removed" {
+  expect order_after("nExtra\rhL") == "B|A|C|DE"
+  expect after_typing("lt Years\r").text().contains("2 Middle Years")
+  expect order_after("X") == "AB|C|DE" and order_after("lLhX") == "AB|CDE"
+
+  var screen = Screen(Plan.new())
+  expect screen.press("X").text().contains("at least one volume")
+}
