@@ -4,7 +4,7 @@ import ./forms { Form, Subject }
 import ./plan { Place, Plan }
 
 // What undo goes back to.
-data Version { plan: Frozen<Plan>, cursor: Place }
+data Version { plan: Frozen<Plan>, cursor: Place, area: Size }
 
 pub type Focus = stories | areas
 
@@ -60,10 +60,11 @@ pub fn App.switch_focus(edit self) {
 // Every change to the plan comes through here, so that it can be undone.
 pub fn App.change_to(edit self, take changed: Plan) {
   if changed == @plan.value { return }
-  @past.push(Version { plan: @plan, cursor: @cursor })
+  @past.push(@version())
   @future.clear()
   @plan = Frozen.of(changed)
   @select(@cursor.volume, @cursor.row)
+  @select_area(@area)
 }
 
 // Moves the selected story by some lanes and rows, and the cursor with it. In a shorter lane it
@@ -105,7 +106,8 @@ pub fn App.submit(edit self, form: Form) {
   match form.subject {
     :new_story(place) => @cursor = place
     :new_volume(index) => @select(index, 0)
-    :story(_) | :volume(_) => {}
+    :new_area => @select_area(@plan.picture.areas.size - 1)
+    :story(_) | :volume(_) | :area(_) | :options => {}
   }
 }
 
@@ -130,14 +132,32 @@ pub fn App.remove_volume(edit self) {
   }
 }
 
+pub fn App.edit_area(edit self) {
+  if @area < @plan.picture.areas.size { @open_form(:area(@area)) }
+}
+
+pub fn App.remove_area(edit self) {
+  if @plan.picture.areas.is_empty() { return }
+  var changed = @plan.value
+  area = changed.picture.areas.remove(@area)
+  @change_to(changed)
+  @notice = :done("Removed {area.name}. Press u to undo.")
+}
+
+fn App.version(self) -> Version { Version { plan: @plan, cursor: @cursor, area: @area } }
+
+fn App.restore(edit self, version: Version) {
+  (@plan, @cursor, @area) = (version.plan, version.cursor, version.area)
+}
+
 pub fn App.undo(edit self) {
   version = @past.pop() else return
-  @future.push(Version { plan: @plan, cursor: @cursor })
-  (@plan, @cursor) = (version.plan, version.cursor)
+  @future.push(@version())
+  @restore(version)
 }
 
 pub fn App.redo(edit self) {
   version = @future.pop() else return
-  @past.push(Version { plan: @plan, cursor: @cursor })
-  (@plan, @cursor) = (version.plan, version.cursor)
+  @past.push(@version())
+  @restore(version)
 }

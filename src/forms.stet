@@ -1,12 +1,41 @@
 // The forms that add to a plan and change it. All that the designer types is checked here.
 import unicode
-import ./plan { Count, Place, Plan, Story, Title, Volume }
+import ./plan {
+  Area, Binding, Count, Lettering, Mm, Offset, Picture, Place, Plan, SectionSize, Story, Title,
+  Volume,
+}
+import ./wording
 
-pub type Subject = new_story(Place) | story(Place) | new_volume(Size) | volume(Size)
+pub type Subject =
+  | new_story(Place)
+  | story(Place)
+  | new_volume(Size)
+  | volume(Size)
+  | new_area
+  | area(Size)
+  | options
 
-pub table Field | label: Str {
-  title         | "Title"
-  pages         | "Pages"
+pub table Field  | label: Str {
+  title          | "Title"
+  pages          | "Pages"
+  name           | "Name"
+  left           | "Left (px)"
+  top            | "Top (px)"
+  width          | "Width (px)"
+  height         | "Height (px)"
+  picture_width  | "Picture width (px)"
+  picture_height | "Picture height (px)"
+  section_pages  | "Pages in a section"
+  front_pages    | "Pages before contents"
+  entries        | "Entries per contents page"
+  leaf           | "One leaf (mm)"
+  covers         | "Both covers (mm)"
+  gap            | "Gap between books (mm)"
+  spine_height   | "Spine height (mm)"
+  line_height    | "Title line height (mm)"
+  letter_width   | "Title letter width (mm)"
+  side_margin    | "Title side margin (mm)"
+  end_margin     | "Title end margin (mm)"
 }
 
 pub data Entry { field: Field, text: Text = "" }
@@ -22,12 +51,47 @@ pub fn Form.new(subject: Subject, plan: Plan) -> Form {
     }
     :new_volume(_) => ("Add a volume", [Entry { field: :title }])
     :volume(index) => ("Retitle the volume", [entry(:title, plan.volumes[index].title)])
+    :new_area => ("Protect an area", area_fields.map(field => Entry { field }))
+    :area(index) => ("Edit the area", area_entries(plan.picture.areas[index]))
+    :options => ("Options", option_entries(plan))
   }
 
   Form { subject, heading, entries }
 }
 
 fn entry(field: Field, text: Str) -> Entry { Entry { field, text } }
+
+const area_fields: List<Field> = [:name, :left, :top, :width, :height]
+
+fn area_entries(area: Area) -> List<Entry> {
+  [
+    entry(:name, area.name),
+    entry(:left, "{area.left}"),
+    entry(:top, "{area.top}"),
+    entry(:width, "{area.width}"),
+    entry(:height, "{area.height}"),
+  ]
+}
+
+fn option_entries(current: Plan) -> List<Entry> {
+  (binding, lettering) = (current.binding, current.lettering)
+  [
+    entry(:title, current.title),
+    entry(:picture_width, "{current.picture.width}"),
+    entry(:picture_height, "{current.picture.height}"),
+    entry(:section_pages, "{binding.section_pages}"),
+    entry(:front_pages, "{binding.front_pages}"),
+    entry(:entries, "{binding.entries_per_contents_page}"),
+    entry(:leaf, wording.number(binding.leaf_mm)),
+    entry(:covers, wording.number(binding.covers_mm)),
+    entry(:gap, wording.number(binding.gap_mm)),
+    entry(:spine_height, wording.number(binding.spine_height_mm)),
+    entry(:line_height, wording.number(lettering.line_height_mm)),
+    entry(:letter_width, wording.number(lettering.letter_width_mm)),
+    entry(:side_margin, wording.number(lettering.side_margin_mm)),
+    entry(:end_margin, wording.number(lettering.end_margin_mm)),
+  ]
+}
 
 // Returns the plan as the form would leave it, or fails with the first mistake.
 pub fn Form.applied_to(self, take plan: Plan) -> Plan {
@@ -36,12 +100,73 @@ pub fn Form.applied_to(self, take plan: Plan) -> Plan {
     :story(place) => plan.volumes[place.volume].stories[place.row] = @story()
     :new_volume(index) => plan.volumes.insert(index, Volume { title: @title(:title) })
     :volume(index) => plan.volumes[index].title = @title(:title)
+    :new_area => plan.picture.areas.push(@area(plan.picture))
+    :area(index) => plan.picture.areas[index] = @area(plan.picture)
+    :options => {
+      plan.title = @title(:title)
+      plan.picture = @picture(plan.picture.areas)
+      plan.binding = @binding()
+      plan.lettering = @lettering()
+    }
   }
 
   plan
 }
 
 fn Form.story(self) -> Story { Story { title: @title(:title), pages: @count(:pages) } }
+
+fn Form.area(self, picture: Picture) -> Area {
+  area = Area {
+    name: @title(:name),
+    left: @offset(:left),
+    top: @offset(:top),
+    width: @count(:width),
+    height: @count(:height),
+  }
+
+  if area.left + area.width > picture.width {
+    fail Mistake { field: :width, message: "The picture is only {picture.width} px wide." }
+  }
+
+  if area.top + area.height > picture.height {
+    fail Mistake { field: :height, message: "The picture is only {picture.height} px high." }
+  }
+
+  area
+}
+
+fn Form.picture(self, areas: [Area]) -> Picture {
+  (width, height) = (@count(:picture_width), @count(:picture_height))
+  for area in areas {
+    if area.left + area.width > width { fail must_be(:picture_width, "enough to hold {area.name}") }
+    if area.top + area.height > height {
+      fail must_be(:picture_height, "enough to hold {area.name}")
+    }
+  }
+
+  Picture { width, height, areas }
+}
+
+fn Form.binding(self) -> Binding {
+  Binding {
+    section_pages: SectionSize.of(@count(:section_pages)) else fail must_be(:section_pages, "even"),
+    front_pages: @offset(:front_pages),
+    entries_per_contents_page: @count(:entries),
+    leaf_mm: @millimetres(:leaf, 0.001, 10),
+    covers_mm: @length(:covers),
+    gap_mm: @length(:gap),
+    spine_height_mm: @extent(:spine_height),
+  }
+}
+
+fn Form.lettering(self) -> Lettering {
+  Lettering {
+    line_height_mm: @extent(:line_height),
+    letter_width_mm: @extent(:letter_width),
+    side_margin_mm: @length(:side_margin),
+    end_margin_mm: @length(:end_margin),
+  }
+}
 
 fn Form.typed(self, field: Field) -> Str {
   found = @entries.first_where(each => each.field == field) else panic("the form has no {field}")
@@ -56,7 +181,17 @@ fn Form.title(self, field: Field) -> Title {
   Title.of(Text(@typed(field))) else fail must_be(field, "one line of text, and not blank")
 }
 
-fn Form.count(self, field: Field) -> Count {
-  if @typed(field).to_int() is some(number) and Count.of(number) is some(count) { return count }
-  fail must_be(field, "a whole number from 1 to 1000000")
+fn Form.count(self, field: Field) -> Count { @whole_number(field, 1, 1_000_000) }
+fn Form.offset(self, field: Field) -> Offset { @whole_number(field, 0, 1_000_000) }
+fn Form.length(self, field: Field) -> plan.Length { @millimetres(field, 0, 10_000) }
+fn Form.extent(self, field: Field) -> plan.Extent { @millimetres(field, 0.001, 10_000) }
+
+fn Form.whole_number(self, field: Field, low: Int, high: Int) -> Int {
+  if @typed(field).to_int() is some(number) and low <= number <= high { return number }
+  fail must_be(field, "a whole number from {low} to {high}")
+}
+
+fn Form.millimetres(self, field: Field, low: Mm, high: Mm) -> Mm {
+  if Mm.read(@typed(field)) is some(length) and low <= length <= high { return length }
+  fail must_be(field, "from {wording.number(low)} to {wording.number(high)}, with up to 3 decimals")
 }

@@ -56,6 +56,7 @@ pub fn show(edit app: App, folder: Path) {
 
   if ui.is_pressed(:tab) { app.switch_focus() }
   if ui.is_pressed(:char('v')) { app.is_shelf_large = not app.is_shelf_large }
+  if ui.is_pressed(:char('o')) { app.open_form(:options) }
   if ui.is_pressed(:char('u')) { app.undo() }
   if ui.is_pressed(:char('r')) { app.redo() }
   if ui.is_pressed(:char('s')) { _ = save(edit app, folder, :known(app.saved)) }
@@ -199,4 +200,8 @@ fn area_keys(edit app: App) {
       app.select_area(app.area + direction.rows)
     }
   }
+
+  if ui.is_pressed(:char('a')) { app.open_form(:new_area) }
+  if ui.is_pressed(:char('e')) or ui.is_pressed(:enter) { app.edit_area() }
+  if ui.is_pressed(:char('x')) or ui.is_pressed(:delete) { app.remove_area() }
 }

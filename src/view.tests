@@ -202,3 +202,34 @@ test "volumes are added and retitled, and only an empty one is removed" {
   var screen = Screen(Plan.new())
   expect screen.press("X").text().contains("at least one volume")
 }
+
+test "areas are marked, edited and removed" {
+  expect selected(after_typing("\taStar\t990\t0\t20\t20\r")) == "✗ Star cut at 1|2 1✓"
+  expect selected(after_typing("\te\t\x152500\r")) == "✗ Moon cut at 2|3 1✓"
+  expect selected(after_typing("\txxe")) == "none marked 1✓"
+  expect selected(after_typing("\taStar\t990\t0\t20\t20\ru")) == "✓ Moon 1✓"
+}
+
+test "a change of options recalculates the shelf" {
+  text = after_typing("o\t\t\t\x1564\r").text()
+  expect text.contains("256 pp") and text.contains("shelf 45.6 mm")
+}
+
+test "no keys put the selection outside the plan" (choices: List<u8>) {
+  var screen = Screen(three_volumes())
+  _ = screen.press("")
+  for choice in choices {
+    events = screen.session.active_events()
+    screen.session.send_event(events[choice % events.size])
+    _ = screen.press("")
+
+    // Random keys seldom fill a form in correctly.
+    if screen.app.dialog is some(:form(form)) and choice % 2 == 0 {
+      _ = screen.press("\x152\t".repeat(form.entries.size) + "\r")
+    }
+
+    (plan, cursor) = (screen.app.plan, screen.app.cursor)
+    expect cursor.row < max(plan.volumes[cursor.volume].stories.size, 1)
+    expect screen.app.area < max(plan.picture.areas.size, 1)
+  }
+}

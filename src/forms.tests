@@ -1,0 +1,44 @@
+import ./samples { three_volumes }
+
+// Returns the complaint about one field, when the others are left as they were.
+fn complaint(subject: Subject, field: Field, text: Str) -> Text {
+  var form = Form.new(subject, three_volumes())
+  for edit each in form.entries {
+    if each.field == field { each.text = text }
+  }
+
+  _ = form.applied_to(three_volumes()) catch mistake { return mistake.message }
+  "accepted"
+}
+
+test "the options form carries every option" (from: Plan) {
+  bare = Plan { ..from, picture: Picture { ..from.picture, areas: [] } }
+  expect Form.new(:options, bare).applied_to(Plan { ..Plan.new(), volumes: bare.volumes }).to_json()
+    == Plan { ..bare, title: unicode.trim(bare.title) }.to_json()
+}
+
+test "an area's form leaves it as it was" {
+  expect Form.new(:area(0), three_volumes()).applied_to(three_volumes()) == three_volumes()
+}
+
+test "an area has to stay inside the picture" {
+  expect complaint(:area(0), :left, "3000") == "accepted"
+  expect complaint(:area(0), :left, "3001") == "The picture is only 4000 px wide."
+  expect complaint(:area(0), :height, "9001") == "The picture is only 10000 px high."
+  expect complaint(:options, :picture_width, "2300") == "accepted"
+  expect complaint(:options, :picture_width, "2299").ends_with("enough to hold Moon.")
+  expect complaint(:options, :picture_height, "3999").ends_with("enough to hold Moon.")
+}
+
+test "an option that can't be printed is refused, and never rounded" {
+  expect complaint(:options, :section_pages, "15") == "Pages in a section must be even."
+  expect complaint(:options, :gap, " 0 ") == "accepted"
+  expect complaint(:options, :leaf, each("0", "0.1055", "10.001", "thin", ""))
+    == "One leaf (mm) must be from 0.001 to 10, with up to 3 decimals."
+}
+
+test "no number in any field makes a form panic" {
+  text =
+    each("-1", "0", "0.001", "10", "11", "10000", "10001", "1000000", "1000001", "9".repeat(30))
+  expect not complaint(each(:options, :area(0)), each(Field.all), text).is_empty()
+}
