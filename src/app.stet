@@ -8,7 +8,7 @@ data Version { plan: Frozen<Plan>, cursor: Place, area: Size }
 
 pub type Focus = stories | areas
 
-pub type Dialog = confirm_quit | confirm_overwrite | form(Form)
+pub type Dialog = help | confirm_quit | confirm_overwrite | form(Form)
 pub type Notice = done(Text) | failed(Text)
 
 pub data App {

@@ -2,7 +2,7 @@
 import io
 import extra/term_ui as ui
 import extra/tui { Key, Style }
-import ./app { App }
+import ./app { App, Focus }
 import ./area_list
 import ./files
 import ./forms { Form }
@@ -17,6 +17,28 @@ table Direction | arrow: Key | letter: Char | capital: Char | lanes: Int | rows:
   up            | :up        | 'k'          | 'K'           | 0          | -1
   down          | :down      | 'j'          | 'J'           | 0          | 1
 }
+
+table key_hint(focus: Focus) -> Str {
+  :stories => "Shift+←↑↓→ move  a add  e edit  Tab areas  v shelf  s save  ? help  q quit"
+  :areas   => "↑↓ select  a add  e edit  x remove  Tab stories  s save  ? help  q quit"
+}
+
+const help = """
+  ← ↑ ↓ →  h j k l       select a story
+  Shift+arrow  H J K L   move it to another volume, or up or down
+  Tab                    go to the protected areas, and back
+  a  e  x                add, edit or remove a story or an area
+  n  t  X                add, retitle or remove a volume
+  o                      options: picture, paper and lettering
+  v                      fill the screen with the shelf, and back
+  u  r                   undo, redo
+  s                      save the plan, contents and measurements
+  q                      quit
+
+  On the shelf, protected areas are outlined, and ✗ marks a cut.
+  The mark below a spine says whether its title fits.
+  Spare pages are the blank ones that fill a book's last section.
+  """
 
 // This runs several times for each key, so the state may only change inside a handler.
 pub fn show(edit app: App, folder: Path) {
@@ -44,10 +66,7 @@ pub fn show(edit app: App, folder: Path) {
     none => ui.label(selection_details(app, layout))
   }
 
-  ui.label(
-    "←↑↓→ select  Shift+←↑↓→ move  Tab areas  v shelf  u undo  s save  q quit",
-    style: Style { dim: true },
-  )
+  ui.label(key_hint(app.focus), style: Style { dim: true })
 
   match app.focus {
     :stories => lane_keys(edit app)
@@ -57,6 +76,7 @@ pub fn show(edit app: App, folder: Path) {
   if ui.is_pressed(:tab) { app.switch_focus() }
   if ui.is_pressed(:char('v')) { app.is_shelf_large = not app.is_shelf_large }
   if ui.is_pressed(:char('o')) { app.open_form(:options) }
+  if ui.is_pressed(:char('?')) { app.dialog = :help }
   if ui.is_pressed(:char('u')) { app.undo() }
   if ui.is_pressed(:char('r')) { app.redo() }
   if ui.is_pressed(:char('s')) { _ = save(edit app, folder, :known(app.saved)) }
@@ -65,6 +85,7 @@ pub fn show(edit app: App, folder: Path) {
   }
 
   match app.dialog {
+    some(:help) => help_dialog(edit app)
     some(:confirm_quit) => quit_dialog(edit app, folder)
     some(:confirm_overwrite) => overwrite_dialog(edit app, folder)
     some(:form(form)) => form_dialog(edit app, form)
@@ -116,6 +137,15 @@ fn form_dialog(edit app: App, take form: Form) {
     }
 
     if ui.is_pressed(:escape) { app.dialog = none }
+  })
+}
+
+fn help_dialog(edit app: App) {
+  ui.dialog("help", "Keys (Esc closes this)", width: :fixed(70), () => {
+    for line in help.lines() { ui.label(line) }
+    if ui.is_pressed(:escape) or ui.is_pressed(:char('?')) or ui.is_pressed(:char('q')) {
+      app.dialog = none
+    }
   })
 }
 

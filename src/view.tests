@@ -233,3 +233,8 @@ test "no keys put the selection outside the plan" (choices: List<u8>) {
     expect screen.app.area < max(plan.picture.areas.size, 1)
   }
 }
+
+test "? lists the keys" {
+  expect after_typing("?").text().contains("undo, redo")
+  expect not after_typing("?" + each(escape, "?", "q")).text().contains("undo, redo")
+}
