@@ -28,6 +28,7 @@ pub fn Layout.of(plan: Plan) -> Layout {
   claim result.shelf.covers(plan.picture.width) and result.shelf.slices.size == plan.volumes.size
   claim every i, slice in result.shelf.slices { slice.width == result.books[i].spine }
   claim every gap in result.shelf.gaps { gap.width == plan.binding.gap_mm }
+  claim result.shelf.is_trimmed_to(plan.binding.spine_height_mm, plan.picture)
 
   claim result.cuts.size == plan.picture.areas.size
   claim every i, area in plan.picture.areas {

@@ -47,6 +47,12 @@ pub spec fn Shelf.covers(self, picture_width: Int) -> Bool {
     and (every gap in @gaps { is_to_scale(gap, @width.units, picture_width) })
 }
 
+// Whether spines of this height hold every row from `top_row` down, and couldn't hold one more.
+pub spec fn Shelf.is_trimmed_to(self, height: Mm, picture: Picture) -> Bool {
+  rows = picture.height - @top_row
+  rows * @width.units <= height.units * picture.width < (rows + 1) * @width.units
+}
+
 // Returns the strip that comes next on the shelf. Its right edge is rounded, and not its width, so
 // that the errors can't add up.
 fn Strip.next(self, width: Mm, shelf_width: Mm, picture_width: Count) -> Strip {
@@ -71,10 +77,7 @@ pub fn Shelf.of(spines: [Mm], gap: plan.Length, height: plan.Extent, picture: Pi
   claim every i, slice in result.slices { slice.width == spines[i] }
   claim every strip in result.gaps { strip.width == gap }
   claim result.slices.sum(s => s.to - s.from) + result.gaps.sum(s => s.to - s.from) == picture.width
-
-  // The spines hold every row from `top_row` down, and couldn't hold one more.
-  claim (picture.height - result.top_row) * result.width.units <= height.units * picture.width
-  claim (picture.height - result.top_row + 1) * result.width.units > height.units * picture.width
+  claim result.is_trimmed_to(height, picture)
 
   width = spines.sum(spine => spine) + Mm(gap) * (spines.size - 1)
   left_edge = Strip { left: 0, width: 0, from: 0, to: 0 }
