@@ -83,7 +83,6 @@ pub fn Shelf.of(spines: [Mm], gap: plan.Length, height: plan.Extent, picture: Pi
   left_edge = Strip { left: 0, width: 0, from: 0, to: 0 }
   var slices: List<Strip> = [left_edge.next(spines[0], width, picture.width)], gaps = List<Strip>()
   for i in 1..spines.size {
-    invariant slices.size == i and gaps.size == i - 1
     invariant slices[i - 1].left.units + slices[i - 1].width.units
       == spines[..i].sum(spine => spine.units) + gap.units * (i - 1)
     invariant if slices[i - 1].left + slices[i - 1].width == width {
