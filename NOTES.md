@@ -21,3 +21,26 @@
 5. Any cut through a protected area is flagged, and an area that isn't flagged is whole on one spine.
 6. A title that's said to fit does fit.
 7. What's saved is what the screen showed, and my work is never lost or overwritten unless I say so.
+
+## Other rules
+
+- A story's length is given in typeset pages.
+- A volume is its front pages, its contents, its stories and then blank pages. The contents start on a
+  right-hand page, and take as many pages as their entries need. An empty volume still has one.
+- A spine's width includes both covers. There are gaps only between books, all of one size.
+- A gap of no width still cuts an area that crosses it. An area that only touches a gap isn't cut.
+- A title breaks only at spaces. A wide character counts as two letters. Titles may overlap protected
+  areas without a flag.
+- Cuts and titles that don't fit are flagged, but never stop a move or a save.
+- A story that's moved sideways keeps its row, or goes to the end of a shorter lane.
+- Only an empty volume can be removed, and never the last one.
+- Areas have to be inside the picture. Changing the picture's size doesn't move or scale them.
+- A section has an even number of pages. Lengths are in millimetres, with up to three decimals. So that
+  nothing overflows, a count of pages or pixels is at most 1,000,000, a length 10 m and a leaf 10 mm.
+- A plan.json with a mistake or an unknown field, or a damaged picture.ppm, stops the program from
+  starting, with the reason.
+- The preview isn't to scale: each gap is one column, and each spine at least four.
+- `q` asks about unsaved changes. Ctrl-C or a signal keeps them in a new unsaved-N.json, or prints them
+  if that fails.
+- A save asks before it overwrites a plan.json that someone else has changed. It replaces contents.txt
+  and slices.csv without asking. One that fails may leave those two missing, but never out of date.
