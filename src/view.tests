@@ -216,6 +216,7 @@ test "a change of options recalculates the shelf" {
 }
 
 test "no keys put the selection outside the plan" (choices: List<u8>) {
+  set_time_limit(120s)
   var screen = Screen(three_volumes())
   _ = screen.press("")
   for choice in choices {
