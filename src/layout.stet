@@ -15,6 +15,7 @@ pub fn Layout.of(plan: Plan) -> Layout {
   claim result.books.size == plan.volumes.size
   claim every i, book in result.books {
     pages.is_paginated(book.pages, plan.volumes[i].stories, plan.binding)
+      and pages.has_no_overlap(book.pages)
       and book.spine.units * 2
         == book.pages.total * plan.binding.leaf_mm.units + 2 * plan.binding.covers_mm.units
   }

@@ -20,12 +20,21 @@ spec fn follows(range: PageRange, previous: Int) -> Bool {
   range.first % 2 == 1 and previous < range.first <= previous + 2
 }
 
+// Whether these pages have room to list every story, and the last of them is needed. An empty
+// volume still has one.
+spec fn is_just_enough(contents: PageRange, stories: Int, entries_per_page: Int) -> Bool {
+  pages = contents.last - contents.first + 1
+  pages >= 1
+    and pages * entries_per_page >= stories
+    and (pages == 1 or (pages - 1) * entries_per_page < stories)
+}
+
 pub spec fn is_paginated(pages: Pagination, stories: [Story], binding: Binding) -> Bool {
   ranges = pages.stories
   last_printed = if ranges.size == 0 { pages.contents.last } else { ranges[ranges.size - 1].last }
   ranges.size == stories.size
     and follows(pages.contents, binding.front_pages)
-    and pages.contents.first <= pages.contents.last
+    and is_just_enough(pages.contents, stories.size, binding.entries_per_contents_page)
     // Every story is whole, and starts on the first right-hand page that's free.
     and every i in 0..ranges.size {
       ranges[i].last - ranges[i].first + 1 == stories[i].pages
@@ -36,19 +45,18 @@ pub spec fn is_paginated(pages: Pagination, stories: [Story], binding: Binding) 
     and last_printed <= pages.total < last_printed + binding.section_pages
 }
 
+// No two stories share a page, and none runs into the contents or off the end of the book.
+pub spec fn has_no_overlap(pages: Pagination) -> Bool {
+  every i in 0..pages.stories.size {
+    pages.contents.last < pages.stories[i].first
+      and pages.stories[i].last <= pages.total
+      and every j in 0..i { pages.stories[j].last < pages.stories[i].first }
+  }
+}
+
 pub fn paginate(stories: [Story], binding: Binding) -> Pagination {
   claim is_paginated(result, stories, binding)
-
-  // The contents have room for every story.
-  claim (result.contents.last - result.contents.first + 1) * binding.entries_per_contents_page
-    >= stories.size
-
-  // No two stories share a page, and none runs into the contents or off the end of the book.
-  claim every i in 0..stories.size {
-    result.contents.last < result.stories[i].first
-      and result.stories[i].last <= result.total
-      and every j in 0..i { result.stories[j].last < result.stories[i].first }
-  }
+  claim has_no_overlap(result)
 
   contents_pages = max(stories.size.ceil_div(binding.entries_per_contents_page), 1)
   contents_start = next_right_hand_page(binding.front_pages)

@@ -27,6 +27,11 @@ test "long contents push the stories back" {
   expect of_lengths([2], Binding { front_pages: 0 }).contents.first == 1
 }
 
+test "contents that just fill a page don't take another" {
+  expect of_lengths(List.filled(24, plan.Count(1))).contents == PageRange { first: 5, last: 5 }
+  expect of_lengths(List.filled(25, plan.Count(1))).contents == PageRange { first: 5, last: 6 }
+}
+
 test "a spine is as wide as its leaves and its covers" {
   expect spine_width(320, Binding { leaf_mm: 0.105, covers_mm: 4.5 }) == 21.3
 }
