@@ -24,10 +24,16 @@ spec fn runs_through(gap: Strip, area: Area) -> Bool {
   gap.from < area.left + area.width and area.left < gap.to
 }
 
+// Whether these are all the places where the area is cut and no others, each given once, in order.
+pub spec fn Cuts.are_exact(self, area: Area, shelf: Shelf) -> Bool {
+  (every i in 0..shelf.gaps.size { @gaps.has(i) == runs_through(shelf.gaps[i], area) })
+    and (every i in @gaps { i < shelf.gaps.size })
+    and (every i in 1..@gaps.size { @gaps[i - 1] < @gaps[i] })
+    and @is_trimmed == (area.top < shelf.top_row)
+}
+
 pub fn Cuts.through(area: Area, shelf: Shelf) -> Cuts {
-  claim every i in 0..shelf.gaps.size { result.gaps.has(i) == runs_through(shelf.gaps[i], area) }
-  claim every i in result.gaps { i < shelf.gaps.size }
-  claim result.is_trimmed == (area.top < shelf.top_row)
+  claim result.are_exact(area, shelf)
 
   var gaps = List<Size>()
   for i, gap in shelf.gaps {

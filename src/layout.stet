@@ -32,6 +32,7 @@ pub fn Layout.of(plan: Plan) -> Layout {
   claim result.shelf.is_trimmed_to(plan.binding.spine_height_mm, plan.picture)
 
   claim result.cuts.size == plan.picture.areas.size
+  claim every i, area in plan.picture.areas { result.cuts[i].are_exact(area, result.shelf) }
   claim every i, area in plan.picture.areas {
     result.cuts[i].is_whole() == cuts.is_on_one_spine(area, result.shelf)
   }
