@@ -29,8 +29,8 @@
   right-hand page, and take as many pages as their entries need. An empty volume still has one.
 - A spine's width includes both covers. There are gaps only between books, all of one size.
 - A gap of no width still cuts an area that crosses it. An area that only touches a gap isn't cut.
-- A title breaks only at spaces. A wide character counts as two letters. Titles may overlap protected
-  areas without a flag.
+- A title breaks only at spaces, and a run of them counts as one. A wide character counts as two
+  letters. Titles may overlap protected areas without a flag.
 - Cuts and titles that don't fit are flagged, but never stop a move or a save.
 - A story that's moved sideways keeps its row, or goes to the end of a shorter lane.
 - Only an empty volume can be removed, and never the last one.

@@ -20,9 +20,12 @@ pub fn Layout.of(plan: Plan) -> Layout {
         == book.pages.total * plan.binding.leaf_mm.units + 2 * plan.binding.covers_mm.units
   }
 
-  claim every book in result.books {
-    book.title.fits() == titles.are_inside(
-      book.title.lines, book.spine, plan.binding.spine_height_mm, plan.lettering,
+  claim every i, book in result.books {
+    book.title.judges(
+      plan.volumes[i].title,
+      book.spine,
+      plan.binding.spine_height_mm,
+      plan.lettering,
     )
   }
 

@@ -12,10 +12,40 @@ fn length_of(line: Str, lettering: Lettering) -> Mm {
   Mm(lettering.letter_width_mm) * unicode.display_width(line)
 }
 
+// Whether these lines have all of the title's words and no others, whole and in order.
+spec fn spell(lines: [Text], title: Str) -> Bool {
+  lines.join(" ") == title.bytes.word_list().join(" ")
+}
+
+// A proof's bytes needn't be text, so this first asks what's true of any line in the program.
+spec fn overruns(line: [u8], room: Int, lettering: Lettering) -> Bool {
+  line.size <= 1 << 48
+    and line.utf8() is some(text)
+    and unicode.display_width(text) * lettering.letter_width_mm.units > room
+}
+
+// Whether a line only ends where the next word wouldn't fit, and only a single word overruns.
+spec fn are_filled(lines: [Text], room: Int, lettering: Lettering) -> Bool {
+  (every line in lines { not (overruns(line, room, lettering) and line.has(' ')) })
+    and every i in 1..lines.size {
+      overruns(lines[i - 1].bytes + " " + lines[i].bytes.cut(' ').0, room, lettering)
+    }
+}
+
 // A word that's longer than `room` gets a line of its own, and overruns it.
 fn break_into_lines(title: Str, room: Mm, lettering: Lettering) -> List<Text> {
+  claim spell(result, title)
+  claim are_filled(result, room.units, lettering)
+
+  spec words = title.bytes.word_list()
+  spec var done = 0
   var lines = List<Text>()
   for word in title.words() {
+    invariant 0 <= done <= words.size and _rest.remaining() == words[done..]
+    invariant lines.is_empty() == (done == 0) and lines.join(" ") == words[..done].join(" ")
+    invariant are_filled(lines, room.units, lettering)
+
+    spec done += 1
     if lines.last() is some(line) and length_of("{line} {word}", lettering) <= room {
       lines[lines.size - 1].add(" {word}")
     } else {
@@ -37,8 +67,15 @@ pub spec fn are_inside(lines: [Text], spine: Mm, height: Mm, lettering: Letterin
     }
 }
 
+// Whether these are this title's own lines, and they're said to fit exactly when they do.
+pub spec fn TitleFit.judges(self, title: Str, spine: Mm, height: Mm, lettering: Lettering) -> Bool {
+  spell(@lines, title)
+    and are_filled(@lines, height.units - 2 * lettering.end_margin_mm.units, lettering)
+    and @fits() == are_inside(@lines, spine, height, lettering)
+}
+
 pub fn TitleFit.of(title: Str, spine: Mm, height: Mm, lettering: Lettering) -> TitleFit {
-  claim result.fits() == are_inside(result.lines, spine, height, lettering)
+  claim result.judges(title, spine, height, lettering)
 
   room = height - Mm(lettering.end_margin_mm) * 2
   lines = break_into_lines(title, room, lettering)

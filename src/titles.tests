@@ -23,6 +23,20 @@ test "a word is never broken" {
   expect fit("A Metamorphosis", 99).spare_length == -12 and not fit("A Metamorphosis", 99).fits()
 }
 
+test "a run of spaces counts as one, and a no-break space holds its words together" {
+  expect fit("  Sea    Change ", 14) == fit("Sea Change", 14)
+  expect fit("Sea\u{a0}Changes", 99).lines == ["Sea\u{a0}Changes"]
+}
+
+test "the longest line counts, wherever it is" {
+  expect fit(each("Metamorphosis of a Man", "A Metamorphosis Told"), 99).spare_length == -12
+}
+
+test "margins that meet leave room for no title" {
+  expect not TitleFit.of("I", 99, each(Mm(19), Mm(20), Mm(23.999)), lettering).fits()
+  expect TitleFit.of("I", 99, 24, lettering).fits()
+}
+
 test "letters are counted as they're seen" {
   expect fit("E\u{301}te\u{301}", 14).spare_length == 28 and fit("雪国", 14).spare_length == 24
 }
