@@ -31,3 +31,17 @@ pub fn three_volumes() -> Plan {
     ],
   }
 }
+
+// The same books under a taller picture, which loses its top 2000 rows. The gaps are at columns
+// 1000 to 1220 and 2780 to 3000.
+pub fn every_kind_of_cut() -> Plan {
+  areas: List<Area> = [
+    Area { name: "Sky", left: 500, top: 0, width: 3000, height: 3000 },
+    Area { name: "Star", left: 3700, top: 1999, width: 300, height: 1001 },
+    Area { name: "Ship", left: 1300, top: 6000, width: 1000, height: 2000 },
+    Area { name: "Sea", left: 0, top: 10_000, width: 4000, height: 2000 },
+    Area { name: "Gull", left: 2900, top: 4000, width: 50, height: 100 },
+  ]
+
+  Plan { ..three_volumes(), picture: Picture { width: 4000, height: 12_000, areas } }
+}

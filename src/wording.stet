@@ -1,7 +1,7 @@
 // The words for measurements and problems, which the screen and the saved files share.
 import ./cuts { Cuts }
 import ./layout { Layout }
-import ./plan { Mm }
+import ./plan { Mm, Plan }
 import ./titles { TitleFit }
 
 pub fn number(length: Mm) -> Text { length.text().without_trailing_zeros() }
@@ -13,12 +13,21 @@ pub fn mark(is_good: Bool) -> Str {
 
 // Names each gap by the volumes on either side, as in "cut at 2|3".
 pub fn cuts_in_brief(cuts: Cuts) -> Text {
+  // It names every cut, and nothing else.
+  spec gaps = cuts.gaps.map(gap => signed_decimal(gap + 1) + "|" + signed_decimal(gap + 2))
+  claim result.is_empty() == cuts.is_whole()
+  claim if not cuts.is_whole() {
+    result == "cut at " + (if cuts.is_trimmed { gaps + ["head"] } else { gaps }).join(", ")
+  }
+
   var places = cuts.gaps.map(gap => "{gap + 1}|{gap + 2}")
   if cuts.is_trimmed { places.push("head") }
   if places.is_empty() { "" } else { "cut at {places.join(", ")}" }
 }
 
 pub fn title_fit(fit: TitleFit) -> Text {
+  claim (result == "title fits") == fit.fits()
+
   if fit.spare_length < 0 { return "{mm(-fit.spare_length)} too long" }
   if fit.spare_width < 0 { return "{mm(-fit.spare_width)} too wide" }
   "title fits"
@@ -26,10 +35,32 @@ pub fn title_fit(fit: TitleFit) -> Text {
 
 // Returns an empty list if all is well.
 pub fn problems(layout: Layout) -> List<Text> {
+  // Each area is counted once, however many times it's cut and whatever cuts it.
+  spec cut_areas = layout.cuts.count(cuts => cuts.gaps.size > 0 or cuts.is_trimmed)
+  spec big_titles = layout.books.count(book => not book.title.fits())
+  claim result.size == Int(cut_areas > 0) + Int(big_titles > 0)
+  claim if cut_areas > 0 { result[0] == "{cut_areas.with_noun("area")} cut" }
+  claim if big_titles > 0 {
+    result[result.size - 1] == "{big_titles.with_noun("title")} too big"
+  }
+
   var found = List<Text>()
   cut = layout.cuts.count(cuts => not cuts.is_whole())
   if cut > 0 { found.push("{cut.with_noun("area", "areas")} cut") }
   misfits = layout.books.count(book => not book.title.fits())
   if misfits > 0 { found.push("{misfits.with_noun("title", "titles")} too big") }
   found
+}
+
+// The designer is never told that all is well while an area is cut or a title crosses its margins,
+// and is never told of a problem that isn't there.
+pub proof fn no_problems_means_ready_to_print(plan: Plan) {
+  spec worked_out = Layout.of(plan)
+  claim problems(worked_out).is_empty()
+    == ((every area in plan.picture.areas { cuts.is_on_one_spine(area, worked_out.shelf) })
+      and every book in worked_out.books {
+        titles.are_inside(
+          book.title.lines, book.spine, plan.binding.spine_height_mm, plan.lettering,
+        )
+      })
 }
