@@ -92,6 +92,15 @@ fn spine_problems(plan: Plan, layout: Layout, index: Size) -> Text {
 }
 
 fn gap_problems(plan: Plan, layout: Layout, index: Size) -> Text {
+  require layout.cuts.size == plan.picture.areas.size
+
+  // It lists all the areas that this gap cuts, whatever else cuts them, and no others.
+  claim result
+    == range_list(0, layout.cuts.size)
+      .filter(number => layout.cuts[number].gaps.has(index))
+      .map(number => "cuts " + plan.picture.areas[number].name.bytes)
+      .join("; ")
+
   var problems = List<Text>()
   for number, area in plan.picture.areas {
     if layout.cuts[number].gaps.has(index) { problems.push("cuts {area.name}") }

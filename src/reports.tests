@@ -1,5 +1,5 @@
-import ./plan { Area, Binding, Picture, Place, Story, Volume }
-import ./samples { three_volumes }
+import ./plan { Area, Binding, Mm, Picture, Place, Story, Volume }
+import ./samples { Sketch, every_kind_of_cut, three_volumes }
 
 // Returns the rows below the headings.
 fn slice_rows(plan: Plan) -> List<List<Text>> {
@@ -50,6 +50,16 @@ test "problems are listed beside the gap or the spine that has them" {
     == ["head cuts Moon", "cuts Moon", "title is 2 mm too wide; head cuts Moon", "", ""]
 }
 
+test "an area is listed beside every gap and every head that cuts it" {
+  expect slice_rows(every_kind_of_cut()).map(row => row[11]) == [
+    "head cuts Sky",
+    "cuts Sky; cuts Sea",
+    "head cuts Sky",
+    "cuts Sky; cuts Sea; cuts Gull",
+    "head cuts Sky; head cuts Star",
+  ]
+}
+
 fn whole_number(cell: Str) -> Int { cell.to_int() else panic("{cell} isn't a whole number") }
 
 type Pages = Int where 1 <= it <= 400
@@ -68,11 +78,7 @@ test "the saved files keep the rules" (
   area = Area { name: "Moon", left, top: 0, width: width + 1, height: 1 }
   plan = Plan {
     title: "Set",
-    binding: Binding {
-      section_pages: 2 * half_section,
-      gap_mm: plan.Mm(gap),
-      spine_height_mm: 10_000,
-    },
+    binding: Binding { section_pages: 2 * half_section, gap_mm: Mm(gap), spine_height_mm: 10_000 },
     picture: Picture { width: 200, height: 1, areas: [area] },
     volumes: lengths.map(all => Volume {
       title: "V",
@@ -110,4 +116,92 @@ test "the saved files keep the rules" (
   under = owners[area.left..area.left + area.width]
   is_whole = under.all(owner => owner == under[0] and rows[owner][0] == "spine")
   expect rows.any(row => row[11].contains("cuts Moon")) == not is_whole
+}
+
+// This goes by each row's own pixels, as someone would who cropped the picture by them.
+test "each row's problems are the ones that its measurements show" (sketch: Sketch) {
+  plan = sketch.plan()
+  books = Layout.of(plan).books
+  for index, row in slice_rows(plan) {
+    (left, top) = (whole_number(row[7]), whole_number(row[9]))
+    right = left + whole_number(row[8])
+    var expected = List<Text>()
+    title = books[index / 2].title
+    if row[0] == "spine" and not title.fits() {
+      expected.push("title is {wording.title_fit(title)}")
+    }
+
+    for area in plan.picture.areas {
+      if area.left >= right or area.left + area.width <= left { continue }
+      if row[0] == "gap" { expected.push("cuts {area.name}") }
+      if row[0] == "spine" and area.top < top { expected.push("head cuts {area.name}") }
+    }
+
+    expect row[11] == expected.join("; ")
+  }
+}
+
+test "the measurements are saved exactly as they were worked out" (sketch: Sketch) {
+  plan = sketch.plan()
+  layout = Layout.of(plan)
+  rows = slice_rows(plan)
+  expect rows.size == 2 * plan.volumes.size - 1
+  for index, row in rows {
+    book = index / 2
+    (strip, names): (Strip, List<Text>) = if index % 2 == 0 {
+      pages = layout.books[book].pages.total
+      (layout.shelf.slices[book], ["spine", "{book + 1}", plan.volumes[book].title, "{pages}"])
+    } else {
+      (layout.shelf.gaps[book], ["gap", "", "", ""])
+    }
+
+    top = layout.shelf.top_row
+    expect row[..4] == names
+    expect row[4..7].filter_map(cell => Mm.read(cell))
+      == [strip.left, strip.width, Mm(plan.binding.spine_height_mm)]
+    expect row[7..11].map(cell => whole_number(cell))
+      == [strip.from, strip.to - strip.from, top, plan.picture.height - top]
+  }
+}
+
+test "each column is under its heading, whatever a title has in it" {
+  var plan = three_volumes()
+  plan.volumes[0].title = `"Été", 雪`
+  plan.volumes[1].title = "=1+1"
+  lines = slices(plan, Layout.of(plan)).split('\n').list()
+  expect lines[0]
+    == "\u{feff}part,volume,title,pages,left_mm,width_mm,height_mm,"
+      + "left_px,width_px,top_px,height_px,problems\r"
+  expect slice_rows(plan).all(row => row.size == 12)
+  expect slice_rows(plan).map(row => row[2]) == [`"Été", 雪`, "", "'=1+1", "", "Late"]
+}
+
+test "the contents list every story once, in its own volume, two to a page" (sketch: Sketch) {
+  plan = sketch.plan()
+  layout = Layout.of(plan)
+  var expected = List<Text>()
+  for index, volume in plan.volumes {
+    pages = layout.books[index].pages
+    entries = List.filled_by(volume.stories.size, row => {
+      "{volume.stories[row].title} {pages.stories[row].first}"
+    })
+
+    var sheets = entries.chunks(2).map(two => two.join("|") + "|")
+    if sheets.is_empty() { sheets.push("") }
+    for number, sheet in sheets {
+      heading = if number == 0 { "Contents" } else { "Contents, continued" }
+      foot = "[page {5 + number} of {pages.total}]"
+      expected.push("Sketch|Volume {index + 1}: {volume.title}|{heading}|{sheet}{foot}")
+    }
+  }
+
+  expect contents(plan, layout).split('\x0c').map(sheet => without_spacing(sheet)) == expected
+}
+
+// Leaves out the blank lines and the rows of dots, and puts a bar between lines.
+fn without_spacing(sheet: Str) -> Text {
+  sheet.lines()
+    .filter(line => not line.is_empty())
+    .map(line => line.words().filter(word => not word.starts_with("...")).join(" "))
+    .join("|")
 }

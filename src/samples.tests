@@ -45,3 +45,55 @@ pub fn every_kind_of_cut() -> Plan {
 
   Plan { ..three_volumes(), picture: Picture { width: 4000, height: 12_000, areas } }
 }
+
+type Pages = Int where 1 <= it <= 400
+type Column = Int where 0 <= it < 60
+type Row = Int where 0 <= it < 40
+type Millimetres = Int where 1 <= it <= 100
+type Lengths = List<Pages> where it.size <= 5
+type LaterVolumes = List<Lengths> where it.size <= 4
+type Corners = List<((Column, Row), (Column, Row))> where it.size <= 5
+
+// What a test generates in place of a Plan. The picture is so small that areas often overlap, cross
+// several gaps, fall into one or reach the head. Titles and names are all different.
+pub data Sketch {
+  first: Lengths,
+  later: LaterVolumes,
+  corners: Corners,
+  gap: Column,
+  spine_height: Millimetres,
+}
+
+pub fn Sketch.plan(self) -> Plan {
+  var volumes = List<Volume>(), areas = List<Area>()
+  for index, lengths in [@first] + @later {
+    stories = List.filled_by(lengths.size, row => Story {
+      title: "Tale {index + 1}.{row + 1}",
+      pages: lengths[row],
+    })
+
+    volumes.push(Volume { title: "Book{" I".repeat(index + 1)}", stories })
+  }
+
+  for index, (a, b) in @corners {
+    areas.push(Area {
+      name: "Area {index + 1}",
+      left: min(a.0, b.0),
+      top: min(a.1, b.1),
+      width: (Int(a.0) - b.0).abs() + 1,
+      height: (Int(a.1) - b.1).abs() + 1,
+    })
+  }
+
+  Plan {
+    title: "Sketch",
+    binding: Binding {
+      entries_per_contents_page: 2,
+      gap_mm: plan.Mm(@gap),
+      spine_height_mm: plan.Mm(@spine_height),
+    },
+    lettering: plan.Lettering { end_margin_mm: 1 },
+    picture: Picture { width: 60, height: 40, areas },
+    volumes,
+  }
+}
