@@ -40,6 +40,8 @@
 - A plan.json with a mistake or an unknown field, or a damaged picture.ppm, stops the program from
   starting, with the reason.
 - The preview isn't to scale: each gap is one column, and each spine at least four.
+- On the shelf, no outline hides a cut's mark. A gap that cuts an area above the head of the spines is
+  marked at its top.
 - `q` asks about unsaved changes. Ctrl-C or a signal keeps them in a new unsaved-N.json, or prints them
   if that fails.
 - A save asks before it overwrites a plan.json that someone else has changed. It replaces contents.txt

@@ -6,6 +6,7 @@ import unicode
 import extra/tui { Color, Frame, Style }
 import ./app { App }
 import ./artwork { Rgb }
+import ./cuts { Cuts }
 import ./layout { Layout }
 import ./plan { Area }
 import ./titles { TitleFit }
@@ -103,22 +104,18 @@ fn draw_book(edit frame: Frame, layout: Layout, index: Size, spine: Spine) {
   if app.is_shelf_large { draw_title(edit frame, spine, title) }
 
   for number, area in app.plan.picture.areas {
-    cuts = layout.cuts[number]
     is_chosen = app.focus is :areas and number == app.area
     draw_outline(
       edit frame,
       spine,
       area,
-      if is_chosen { chosen } else if cuts.is_whole() { good } else { bad },
+      if is_chosen { chosen } else if layout.cuts[number].is_whole() { good } else { bad },
     )
+  }
 
-    if cuts.gaps.has(index) and spine.down.cells_of(area.top, area.height) is some(cut) {
-      for row in cut.first..=cut.last { frame.put(spine.left + columns, row, "✗", cut_style) }
-    }
-
-    if cuts.is_trimmed and rows > 0 and spine.across.cells_of(area.left, area.width) is some(cut) {
-      for column in cut.first..=cut.last { frame.put(spine.left + column, 0, "✗", cut_style) }
-    }
+  // These come after all the outlines, so that none can hide one.
+  for number, area in app.plan.picture.areas {
+    draw_cuts(edit frame, spine, index, area, layout.cuts[number])
   }
 
   label = "{index + 1}{wording.mark(title.fits())}"
@@ -128,6 +125,21 @@ fn draw_book(edit frame: Frame, layout: Layout, index: Size, spine: Spine) {
   }
 
   frame.put(spine.left + max(columns - label.char_count(), 0) / 2, rows, label, style)
+}
+
+// Marks where an area is cut by the head of this book's spine, and by the gap to its right.
+fn draw_cuts(edit frame: Frame, spine: Spine, index: Size, area: Area, cuts: Cuts) {
+  if spine.down.cells == 0 { return }
+  if cuts.gaps.has(index) {
+    // An area that's wholly above the head has no rows, and if it's in the gap, no other mark.
+    cut = spine.down.cells_of(area.top, area.height) else Cells { first: 0, last: 0 }
+    column = spine.left + spine.across.cells
+    for row in cut.first..=cut.last { frame.put(column, row, "✗", cut_style) }
+  }
+
+  if cuts.is_trimmed and spine.across.cells_of(area.left, area.width) is some(cut) {
+    for column in cut.first..=cut.last { frame.put(spine.left + column, 0, "✗", cut_style) }
+  }
 }
 
 // The first line is on the right, as it is when a title reads downward.

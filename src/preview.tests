@@ -1,5 +1,5 @@
 import ./plan { Picture, Plan }
-import ./samples { three_volumes }
+import ./samples { every_kind_of_cut, three_volumes }
 
 fn drawn(app: App, size: (Int, Int) = (30, 11)) -> List<Text> {
   var frame = Frame.new(size)
@@ -40,6 +40,38 @@ test "a cut of one pixel is marked, and so is an area that's lost in a gap" {
 test "an area that's trimmed off is marked at the head" {
   area = Area { name: "Moon", left: 1500, top: 0, width: 500, height: 10 }
   expect drawn(with_area(area, height: 12_000))[0] == "░░░░ ✗✗░░ ░░░░"
+}
+
+test "every gap and every head that cuts an area is marked" {
+  expect drawn(App.new(every_kind_of_cut())).join("\n") == """
+    ░░✗✗✗✗✗✗✗✗✗✗✗✗
+    ░░░░ ░░░░ ░░░░
+    ░░░░ ░░░░✗░░░░
+    ░░░░ ░░░░ ░░░░
+    ░░░░ ┌─┐░ ░░░░
+    ░░░░ └─┘░ ░░░░
+    ░░░░ ░░░░ ░░░░
+    ░░░░ ░░░░ ░░░░
+    ┌───✗────✗───┐
+    └───✗────✗───┘
+    1✓   2✓   3✓
+    """
+}
+
+test "an area that's lost in a gap, above the head of the spines, is marked" {
+  area = Area { name: "Star", left: 1100, top: 0, width: 10, height: 10 }
+  expect drawn(with_area(area, height: 12_000))[0] == "░░░░✗░░░░ ░░░░"
+}
+
+test "one area's outline doesn't hide another's cut" {
+  var areas: List<Area> = [
+    Area { name: "Moon", left: 1500, top: 0, width: 500, height: 10 },
+    Area { name: "Ship", left: 1220, top: 2000, width: 1560, height: 5000 },
+  ]
+
+  if each(false, true) { areas.reverse() }
+  plan = Plan { ..three_volumes(), picture: Picture { width: 4000, height: 12_000, areas } }
+  expect drawn(App.new(plan))[0] == "░░░░ ✗✗─┐ ░░░░"
 }
 
 test "a title that doesn't fit is marked below its spine" {
