@@ -1,5 +1,5 @@
 import ./plan { Picture, Plan }
-import ./samples { every_kind_of_cut, three_volumes }
+import ./samples { Sketch, every_kind_of_cut, three_volumes }
 
 fn drawn(app: App, size: (Int, Int) = (30, 11)) -> List<Text> {
   var frame = Frame.new(size)
@@ -72,6 +72,111 @@ test "one area's outline doesn't hide another's cut" {
   if each(false, true) { areas.reverse() }
   plan = Plan { ..three_volumes(), picture: Picture { width: 4000, height: 12_000, areas } }
   expect drawn(App.new(plan))[0] == "░░░░ ✗✗─┐ ░░░░"
+}
+
+type Rows = Int where 1 <= it <= 12
+
+// Returns the cells above the labels, on a frame that's wide enough for any sketch.
+fn cells(app: App, rows: Rows) -> List<List<Char>> {
+  var frame = Frame.new((100, rows + 1))
+  draw(edit frame, app, Layout.of(app.plan))
+  lines = frame.text().lines()
+  List.filled_by(rows, row => lines[row].pad_end(100).char_list())
+}
+
+// Finds each spine by the blank columns on either side, on a shelf that has nothing marked.
+fn spines_of(plan: Plan, rows: Rows) -> List<List<Int>> {
+  top = cells(App.new(Plan { ..plan, picture: Picture { ..plan.picture, areas: [] } }), rows)[0]
+  var spines = List<List<Int>>()
+  for column, cell in top {
+    if cell == ' ' { continue }
+    if column == 0 or top[column - 1] == ' ' { spines.push([]) }
+    spines[spines.size - 1].push(column)
+  }
+
+  spines
+}
+
+// Whether a pixel shows in one of `count` cells, which share the pixels from `from` up to `to`.
+fn shows(pixel: Int, cell: Int, count: Int, from: Int, to: Int) -> Bool {
+  (pixel - from) * count < (cell + 1) * (to - from)
+    and cell * (to - from) < (pixel - from + 1) * count
+    and from <= pixel < to
+}
+
+test "the marks are just where the cuts are, pixel by pixel" (
+  sketch: Sketch,
+  rows: Rows,
+  is_shelf_large: Bool,
+) {
+  plan = sketch.plan()
+  shelf = Layout.of(plan).shelf
+  spines = spines_of(plan, rows)
+  expect spines.size == plan.volumes.size
+
+  var expected = Set<(Int, Int)>()
+  for area in plan.picture.areas {
+    for index, gap in shelf.gaps {
+      if area.left >= gap.to or area.left + area.width <= gap.from { continue }
+      column = spines[index + 1][0] - 1
+      for y in area.top..area.top + area.height {
+        if y < shelf.top_row { expected.add((column, 0)) }
+        for row in 0..rows {
+          if shows(y, row, rows, shelf.top_row, plan.picture.height) { expected.add((column, row)) }
+        }
+      }
+    }
+
+    if area.top >= shelf.top_row { continue }
+    for index, slice in shelf.slices {
+      for cell, column in spines[index] {
+        for x in area.left..area.left + area.width {
+          if shows(x, cell, spines[index].size, slice.from, slice.to) { expected.add((column, 0)) }
+        }
+      }
+    }
+  }
+
+  var marks = Set<(Int, Int)>()
+  for row, line in cells(App { ..App.new(plan), is_shelf_large }, rows) {
+    for column, cell in line {
+      if cell == '✗' { marks.add((column, row)) }
+    }
+  }
+
+  expect marks == expected
+}
+
+test "no area is cut without a mark, or marked without a cut" (sketch: Sketch, rows: Rows) {
+  plan = sketch.plan()
+  for area in plan.picture.areas {
+    alone = Plan { ..plan, picture: Picture { ..plan.picture, areas: [area] } }
+    expect cells(App.new(alone), rows).any(line => line.has('✗'))
+      == not Layout.of(alone).cuts[0].is_whole()
+  }
+}
+
+test "an outline is green if its area is whole, red if it's cut, and yellow if it's selected" {
+  var app = App { ..App.new(every_kind_of_cut()), area: 2 }
+  expect color_of("Ship", app) == good and color_of("Sea", app) == bad
+  app.switch_focus()
+  expect color_of("Ship", app) == chosen and color_of("Sea", app) == bad
+}
+
+fn color_of(name: Str, app: App) -> Color? {
+  var frame = Frame.new((60, 31))
+  draw(edit frame, app, Layout.of(app.plan))
+  frame.runs().flat_map(runs => runs).first_where(run => run.text.contains(name))?.style.color
+}
+
+test "on a long shelf, a cut is marked beside the selected book" {
+  volumes = List.filled(30, plan.Volume { title: "Part" })
+  selected = each(0..29)
+  gap = Layout.of(Plan { title: "Long", volumes }).shelf.gaps[selected]
+  area = Area { name: "Moon", left: gap.from, top: 2399, width: 1, height: 1 }
+  var app = App.new(Plan { title: "Long", picture: Picture { areas: [area] }, volumes })
+  app.select(selected + each(0, 1), 0)
+  expect drawn(app)[9].count("✗") == 1
 }
 
 test "a title that doesn't fit is marked below its spine" {
