@@ -1,7 +1,7 @@
 // The state of the interface, and what the designer can do to it.
 import ./artwork { Artwork }
 import ./forms { Form, Subject }
-import ./plan { Place, Plan }
+import ./plan { Place, Plan, Story }
 
 // What undo goes back to.
 data Version { plan: Frozen<Plan>, cursor: Place, area: Size }
@@ -42,6 +42,10 @@ pub fn App.has_unsaved_changes(self) -> Bool {
 
 fn App.has_story(self) -> Bool { not @plan.volumes[@cursor.volume].stories.is_empty() }
 
+spec fn App.selected_story(self) -> Story? {
+  (try @plan.volumes.get(@cursor.volume)).stories.get(@cursor.row)
+}
+
 // Puts the cursor on the story that's nearest to this place.
 pub fn App.select(edit self, volume: Int, row: Int) {
   lane = volume.clamp(0, @plan.volumes.size - 1)
@@ -59,6 +63,10 @@ pub fn App.switch_focus(edit self) {
 
 // Every change to the plan comes through here, so that it can be undone.
 pub fn App.change_to(edit self, take changed: Plan) {
+  claim @plan.value == old changed and @saved == old @saved
+  claim @past
+    == if old changed == old @plan.value { old @past } else { old @past + [(old self).version()] }
+
   if changed == @plan.value { return }
   @past.push(@version())
   @future.clear()
@@ -70,6 +78,13 @@ pub fn App.change_to(edit self, take changed: Plan) {
 // Moves the selected story by some lanes and rows, and the cursor with it. In a shorter lane it
 // goes to the end.
 pub fn App.move_story(edit self, across: Int, down: Int) {
+  // No story is lost, doubled or changed, and the cursor stays on the one that it was on.
+  claim every story: Story {
+    plan.copies(story, @plan.volumes) == plan.copies(story, old @plan.volumes)
+  }
+
+  claim if (old self).has_story() { @selected_story() == (old self).selected_story() }
+
   if not @has_story() { return }
   volume = Size.of(@cursor.volume + across) else return
   target = @plan.volumes.get(volume) else return
@@ -151,12 +166,24 @@ fn App.restore(edit self, version: Version) {
 }
 
 pub fn App.undo(edit self) {
+  claim if (old @past).last() is some(version) {
+    @version() == version
+      and @past + [version] == old @past
+      and @future == old @future + [(old self).version()]
+  }
+
   version = @past.pop() else return
   @future.push(@version())
   @restore(version)
 }
 
 pub fn App.redo(edit self) {
+  claim if (old @future).last() is some(version) {
+    @version() == version
+      and @future + [version] == old @future
+      and @past == old @past + [(old self).version()]
+  }
+
   version = @future.pop() else return
   @past.push(@version())
   @restore(version)

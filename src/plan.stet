@@ -76,7 +76,7 @@ pub fn Plan.to_json(self) -> Text { json.pretty(json.encode(self)) + "\n" }
 // A row in one volume's list of stories.
 pub data Place { volume: Size = 0, row: Size = 0 }
 
-spec fn copies(story: Story, volumes: [Volume]) -> Int {
+pub spec fn copies(story: Story, volumes: [Volume]) -> Int {
   volumes.sum(volume => volume.stories.count(other => other == story))
 }
 
@@ -99,6 +99,10 @@ pub fn Plan.move_story(edit self, from: Place, to: Place) {
     (if i == to.volume { without(after, to.row) } else { after })
       == (if i == from.volume { without(before, from.row) } else { before })
   }
+
+  // Nothing else changes.
+  claim every i, volume in @volumes { volume.title == (old @volumes)[i].title }
+  claim self == Plan { ..old self, volumes: @volumes }
 
   story = @volumes[from.volume].stories.remove(from.row)
   @volumes[to.volume].stories.insert(to.row, story)

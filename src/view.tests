@@ -1,7 +1,7 @@
 // A Session runs the view with no terminal.
 import system { FakeDisk }
-import ./plan { Plan, Story, Volume }
-import ./samples { three_volumes }
+import ./plan { Area, Plan, Story, Volume }
+import ./samples { Sketch, every_kind_of_cut, three_volumes }
 
 with Fs, Disk, FileInfo, FileControl = FakeDisk.new()
 
@@ -117,6 +117,93 @@ test "an area is flagged when a move brings a gap through it, and cleared by und
     words => after_typing("lH").text().contains(words)
   )
   expect after_typing("lHu").text().contains("✓ Moon")
+}
+
+// Returns one row of the screen, with one space between words. The last row is -1.
+fn row_of(frame: tui.Frame, row: Int) -> Text {
+  frame.runs()[row.floor_mod(frame.rows)].map(run => run.text).join("").words().list().join(" ")
+}
+
+test "the list of areas names every cut" {
+  var screen = Screen(every_kind_of_cut())
+  frame = screen.press("")
+  expect row_of(frame, 0) == "Tales shelf 40 mm ✗ 4 areas cut"
+  for index, ending in [
+    "✗ Sky cut at 1|2, 2|3, head",
+    "✗ Star cut at head",
+    "✓ Ship",
+    "✗ Sea cut at 1|2, 2|3",
+    "✗ Gull cut at 2|3",
+  ] {
+    expect row_of(frame, 2 + index).ends_with(ending)
+  }
+}
+
+test "an area that's only trimmed at the head is a problem" {
+  var plan = three_volumes()
+  plan.picture.height = 11_000
+  var screen = Screen(plan)
+  expect row_of(screen.press(""), 0).ends_with("✓ no problems")
+  frame = screen.press("o\t\t\x1511001\r\t")
+  expect row_of(frame, 0) == "Tales unsaved shelf 40 mm ✗ 1 area cut"
+  expect row_of(frame, -2) == "Moon: 1300–2300 px, cut at head"
+}
+
+test "the heading counts problems that are out of sight, however long the set's title is" {
+  var plan = three_volumes()
+  plan.title = "Tales".repeat(40)
+  plan.volumes.extend(List.filled(20, Volume { title: "Thin" }))
+  plan.picture.areas =
+    List.filled(30, Area { name: "Dot", left: 0, top: 9999, width: 1, height: 1 })
+  plan.picture.areas.push(Area { name: "Sea", left: 0, top: 9999, width: 4000, height: 1 })
+  var screen = Screen(plan)
+  frame = screen.press(each("J", "Jv"))
+  expect row_of(frame, 0).ends_with("✗ 1 area cut, 20 titles too big")
+  expect not frame.text().contains("Sea cut")
+
+  if screen.app.is_shelf_large { _ = screen.press("v") }
+  last = screen.press("\t" + "j".repeat(30))
+  expect selected(last).ends_with("✗ Sea cut at 1|2, 2|3, 3|4, 4…")
+  expect last.text().contains("–31 of 31")
+}
+
+test "v fills the screen with the shelf, and keeps its marks" {
+  var screen = Screen(every_kind_of_cut())
+  large = screen.press("v")
+  expect not large.text().contains("Birch") and row_of(large, -4).count("✗") == 2
+  expect row_of(large, -3) == "1✓ 2✓ 3✓" and screen.press("v").text().contains("Birch")
+}
+
+test "the screen gives each book and each area its own verdict" (sketch: Sketch) {
+  plan = sketch.plan()
+  layout = Layout.of(plan)
+  var screen = Screen(plan, (120, 30))
+  frame = screen.press("\t")
+  problems = wording.problems(layout)
+  expect row_of(frame, 0)
+    .ends_with(if problems.is_empty() { "mm ✓ no problems" } else { "mm ✗ {problems.join(", ")}" })
+
+  rows = List.filled_by(frame.rows, row => row_of(frame, row))
+  lanes = layout.books.map(book => {
+    if book.title.fits() { "│✓ title fits" } else { "│✗ {wording.title_fit(book.title)}" }
+  })
+
+  labels =
+    List.filled_by(lanes.size, i => "{i + 1}{if layout.books[i].title.fits() { "✓" } else { "✗" }}")
+  expect rows.has(lanes.join(" ")) and rows.has(labels.join(" "))
+
+  for index, area in plan.picture.areas {
+    cuts = wording.cuts_in_brief(layout.cuts[index])
+    (listed, verdict) = if cuts.is_empty() {
+      ("✓ {area.name}", Text("whole"))
+    } else {
+      ("✗ {area.name} {cuts}", cuts)
+    }
+
+    expect rows[2 + index].ends_with(listed)
+    expect row_of(screen.press(if index == 0 { "" } else { "j" }), -2)
+      == "{area.name}: {area.left}–{area.left + area.width} px, {verdict}"
+  }
 }
 
 test "Tab goes to the areas, where the arrows leave the stories alone" {
