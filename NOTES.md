@@ -44,5 +44,7 @@
   marked at its top.
 - `q` asks about unsaved changes. Ctrl-C or a signal keeps them in a new unsaved-N.json, or prints them
   if that fails.
+- If a save fails or is called off before the plan is safe, the plan counts as unsaved until the next
+  one, even after undo, since plan.json may have changed.
 - A save asks before it overwrites a plan.json that someone else has changed. It replaces contents.txt
   and slices.csv without asking. One that fails may leave those two missing, but never out of date.

@@ -16,6 +16,9 @@ pub data App {
   plan: Frozen<Plan>,
   // What plan.json held when it was last read or saved.
   saved: Frozen<Plan>?,
+  // A save began and didn't get as far as saying that the plan was saved, so plan.json may hold
+  // something else by now.
+  is_saved_in_doubt: Bool = false,
   artwork: Frozen<Artwork>? = none,
   // In an empty lane the row is 0.
   cursor: Place = Place {},
@@ -37,6 +40,7 @@ pub fn App.new(saved: Plan?) -> App {
 }
 
 pub fn App.has_unsaved_changes(self) -> Bool {
+  if @is_saved_in_doubt { return true }
   if @saved is some(saved) { @plan.value != saved.value } else { @plan.value != Plan.new() }
 }
 

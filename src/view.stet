@@ -97,7 +97,11 @@ pub fn show(edit app: App, folder: Path) {
 fn save(edit app: App, folder: Path, replacing: files.Replacing) -> Bool {
   app.dialog = none
   plan = app.plan
-  files.save(folder, plan, replacing, () => app.saved = plan) catch e {
+  app.is_saved_in_doubt = true
+  files.save(folder, plan, replacing, () => {
+    app.saved = plan
+    app.is_saved_in_doubt = false
+  }) catch e {
     match e {
       files.ChangedElsewhere(_) => app.dialog = :confirm_overwrite
       io.Error(problem) => app.notice = :failed("The save didn't finish: {problem}")

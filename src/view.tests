@@ -252,6 +252,26 @@ test "a save that fails says so, and doesn't quit" {
   expect not screen.session.has_quit()
 }
 
+test "whatever fails in a save, the heading says unsaved unless plan.json has what's shown" {
+  var screen = Screen(three_volumes())
+  _ = screen.press("sL")
+  _ = simulate(() => screen.press("s"))
+  for keys in ["", "u"] {
+    is_unsaved = row_of(screen.press(keys), 0).contains("unsaved")
+    expect is_unsaved or files.read_plan("set") == screen.app.plan.value
+  }
+}
+
+test "a save that fails may have replaced plan.json, so undo doesn't clear the warning" {
+  var screen = Screen(three_volumes())
+  _ = screen.press("sL")
+  _ = simulate(replay: "error(Disk.close, 4, failed(other))", () => screen.press("s"))
+  expect files.read_plan("set") == screen.app.plan.value
+  expect screen.press("uq").text().contains("Save your changes?")
+  _ = screen.press("so")
+  expect files.read_plan("set") == three_volumes() and not screen.app.has_unsaved_changes()
+}
+
 test "someone else's changes are only overwritten after o" {
   var screen = Screen(three_volumes())
   _ = screen.press("s")
