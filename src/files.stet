@@ -27,6 +27,26 @@ pub type Replacing = known(Frozen<Plan>?) | anything
 // Saves the plan, and then the reports that follow from it. `on_plan_saved` is called in between,
 // since the plan stays saved if a report fails.
 pub fn save(folder: Path, plan: Plan, replacing: Replacing, on_plan_saved: fn()) {
+  // Unless it's told to overwrite, it only changes the folder after finding no other work there.
+  claim before io.remove(_, _) {
+    if replacing is :known(known) { last has_other_work(_, plan, known) returned false }
+  }
+
+  claim before io.save(_, _, _) {
+    if replacing is :known(known) { last has_other_work(_, plan, known) returned false }
+  }
+
+  claim before has_other_work(_, _, _) { io.lock returned _ }
+  claim if succeeds { io.save never failed and io.save.calls.size == 3 }
+  claim never uses files except [
+    files.read,
+    io.make_folders,
+    io.lock,
+    io.remove,
+    io.save,
+    on_plan_saved,
+  ]
+
   layout = Layout.of(plan)
   io.make_folders(folder)
   _lock = io.lock("{folder}/", wait: 2s)
@@ -42,12 +62,23 @@ pub fn save(folder: Path, plan: Plan, replacing: Replacing, on_plan_saved: fn())
 }
 
 fn has_other_work(folder: Path, plan: Plan, known: Frozen<Plan>?) -> Bool {
+  // It only says no if it has read the folder, and saving over what's there would lose nothing.
+  claim if succeeds and not result {
+    last read_plan(_) returned there
+      and (there is none or there == plan or known is some(last_seen) and there == last_seen.value)
+  }
+
   found = read_plan(folder) catch json.Error(_) { return true }
   found is some(other) and other != plan and not (known is some(ours) and ours.value == other)
 }
 
 // Keeps unsaved work in a new file beside the plan, and returns its path.
 pub fn rescue(folder: Path, plan: Plan) -> Path {
+  claim never uses files except [io.make_folders, io.save_new]
+  claim if succeeds {
+    last io.save_new(_, bytes, _) returned _ and bytes == plan.to_json().bytes
+  }
+
   io.make_folders(folder)
   var number = 0
   loop {

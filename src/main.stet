@@ -17,6 +17,9 @@ data Options { folder: cli.File }
 
 Options is cli.Cli { folder as "FOLDER" }
 
+// No other code writes, renames or removes a file.
+claim never uses files except [files.read, files.save, files.rescue]
+
 // How long the program has to finish after a signal such as SIGTERM.
 const time_to_stop = 5s
 

@@ -72,3 +72,30 @@ test "unsaved work that can't be kept is printed" {
   _ = main()
   expect Stdout.out.contains(`"title": "Ash"`)
 }
+
+test "unsaved work is kept if the input ends, even if the terminal can't be put back" {
+  run_as_written()
+  Fs.files["set/plan.json"] = three_volumes().to_json().into_bytes()
+  Stdin.after(1s, "L")
+  Stdin.stays_open = false
+  for _ in 0..each(1, 2, 3) { Terminal.set_input_mode.answer_next(:done(:normal)) }
+  Terminal.set_input_mode.answer_next(:failed(:other))
+  expect main() == 130
+  expect Plan.from_json(Fs.files["set/unsaved-1.json"]).volumes[1].stories[0].title == "Ash"
+}
+
+test "no copy is left of work that was saved, undone or discarded" {
+  run_as_written()
+  Fs.files["set/plan.json"] = three_volumes().to_json().into_bytes()
+  (keys, code) = each(("Ls\x03", 130), ("Lu\x03", 130), ("Lqd", 0))
+  Stdin.after(1s, keys)
+  expect main() == code and not Fs.files.has("set/unsaved-1.json")
+}
+
+test "a plan that can't be read is never taken for a new set" {
+  run_as_written()
+  Fs.files["set/plan.json"] = three_volumes().to_json().into_bytes()
+  Fs.denied.push("set/plan.json")
+  Stdin.after(1s, "q")
+  expect main() == 1 and Log.lines.any(line => line.contains("can't read plan.json"))
+}

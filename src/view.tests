@@ -252,14 +252,17 @@ test "a save that fails says so, and doesn't quit" {
   expect not screen.session.has_quit()
 }
 
-test "whatever fails in a save, the heading says unsaved unless plan.json has what's shown" {
-  var screen = Screen(three_volumes())
-  _ = screen.press("sL")
-  _ = simulate(() => screen.press("s"))
-  for keys in ["", "u"] {
-    is_unsaved = row_of(screen.press(keys), 0).contains("unsaved")
-    expect is_unsaved or files.read_plan("set") == screen.app.plan.value
-  }
+test "whatever fails in a save, the plan counts as unsaved unless plan.json has it" {
+  io.make_folders("set")
+  io.save("set/plan.json", three_volumes().to_json())
+  var app = App.new(three_volumes())
+  app.move_story(1, 0)
+  _ = simulate(() => save(edit app, "set", :known(app.saved)))
+
+  found = files.read_plan("set")
+  expect app.has_unsaved_changes() or found == app.plan.value
+  app.undo()
+  expect app.has_unsaved_changes() or found == app.plan.value
 }
 
 test "a save that fails may have replaced plan.json, so undo doesn't clear the warning" {
@@ -283,6 +286,28 @@ test "someone else's changes are only overwritten after o" {
 
   _ = screen.press("so")
   expect files.read_plan("set") == screen.app.plan.value
+}
+
+test "saving on the way out asks before it overwrites, even in a set that began as new" {
+  var screen = Screen(three_volumes())
+  if each(false, true) { screen.app = App.new(none) }
+  theirs = Plan { ..three_volumes(), title: "Theirs" }.to_json()
+  io.make_folders("set")
+  io.save("set/plan.json", theirs)
+  io.save("set/slices.csv", "their slices")
+  expect screen.press("aFir\t12\rqs").text().contains("changed by someone else")
+  expect not screen.session.has_quit()
+  expect io.read_text("set/plan.json") == theirs
+    and io.read_text("set/slices.csv") == "their slices"
+}
+
+test "if a report can't be saved, the screen says so, and the plan stays saved" {
+  // The set's title is on every contents page, so contents.txt is the largest file.
+  var screen = Screen(Plan { ..three_volumes(), title: "T".repeat(2000) })
+  Fs.max_file_size = 5000
+  text = screen.press("Lqs").text()
+  expect text.contains("The save didn't finish") and not screen.session.has_quit()
+  expect files.read_plan("set") == screen.app.plan.value and not text.contains("unsaved")
 }
 
 test "stories are added, edited and removed" {
