@@ -98,6 +98,98 @@ test "no run of moves loses a story, and undo goes all the way back" (strokes: L
   expect order_after(keys + "u".repeat(strokes.size)) == "AB|C|DE"
 }
 
+table Step     | keys: Str {
+  go_left      | "h"
+  go_down      | "j"
+  go_up        | "k"
+  go_right     | "l"
+  move_left    | "H"
+  move_down    | "J"
+  move_up      | "K"
+  move_right   | "L"
+  add_story    | "aFir\t12\r"
+  edit_story   | "e\t\x1577\r"
+  remove_story | "x"
+  add_lane     | "nExtra\r"
+  retitle_lane | "t!\r"
+  remove_lane  | "X"
+  undo         | "u"
+  redo         | "r"
+}
+
+type Steps = List<Step> where it.size <= 30
+
+// The lanes and the cursor, as README.md and NOTES.md describe them.
+data Desk { lanes: List<Volume>, lane: Int = 0, row: Int = 0 }
+
+fn Desk.after(take self, step: Step) -> Desk {
+  count = @lanes[@lane].stories.size
+  match step {
+    :go_left => @lane -= 1
+    :go_right => @lane += 1
+    :go_up => @row -= 1
+    :go_down => @row += 1
+    :move_up | :move_down => {
+      other = if step is :move_up { @row - 1 } else { @row + 1 }
+      if 0 <= other < count {
+        @lanes[@lane].stories.swap(@row, other)
+        @row = other
+      }
+    }
+    :move_left | :move_right => {
+      other = if step is :move_left { @lane - 1 } else { @lane + 1 }
+      if count > 0 and 0 <= other < @lanes.size {
+        story = @lanes[@lane].stories.remove(@row)
+        (@lane, @row) = (other, min(@row, @lanes[other].stories.size))
+        @lanes[@lane].stories.insert(@row, story)
+      }
+    }
+    :add_story => {
+      if count > 0 { @row += 1 }
+      @lanes[@lane].stories.insert(@row, Story { title: "Fir", pages: 12 })
+    }
+    :edit_story => if count > 0 { @lanes[@lane].stories[@row].pages = 77 }
+    :remove_story => if count > 0 { _ = @lanes[@lane].stories.remove(@row) }
+    :add_lane => {
+      @lane += 1
+      @lanes.insert(@lane, Volume { title: "Extra" })
+    }
+    :retitle_lane => @lanes[@lane].title = "{@lanes[@lane].title}!"
+    :remove_lane => if count == 0 and @lanes.size > 1 { _ = @lanes.remove(@lane) }
+    :undo | :redo => {}
+  }
+
+  @lane = max(min(@lane, @lanes.size - 1), 0)
+  @row = max(min(@row, @lanes[@lane].stories.size - 1), 0)
+  self
+}
+
+test "the keys do to the plan what they do to plain lists, and s saves it" (steps: Steps) {
+  var screen = Screen(three_volumes(), (30, 6))
+  var desk = Desk { lanes: three_volumes().volumes }, past = List<Desk>(), future = List<Desk>()
+  for step in steps {
+    // With no story to edit, there's no form to take the rest of those keys.
+    is_idle = step is :edit_story and desk.lanes[desk.lane].stories.is_empty()
+    _ = screen.press(if is_idle { "e" } else { step.keys })
+
+    if step is :undo and past.pop() is some(earlier) { future.push(replace(edit desk, earlier)) }
+    if step is :redo and future.pop() is some(later) { past.push(replace(edit desk, later)) }
+    next = desk.after(step)
+    if next.lanes != desk.lanes {
+      past.push(desk)
+      future.clear()
+    }
+
+    desk = next
+    expect screen.app.plan.value == Plan { ..three_volumes(), volumes: desk.lanes }
+    expect screen.app.cursor.volume == desk.lane and screen.app.cursor.row == desk.row
+    expect screen.app.has_unsaved_changes() == (desk.lanes != three_volumes().volumes)
+  }
+
+  _ = screen.press("s")
+  expect files.read_plan("set") == Plan { ..three_volumes(), volumes: desk.lanes }
+}
+
 test "the lanes scroll to the selected story" {
   stories = List.filled_by(50, i => Story { title: "Tale {i}", pages: 3 })
   volumes = List.filled_by(12, i => Volume { title: "Part {i + 1}", stories })
@@ -340,6 +432,18 @@ test "areas are marked, edited and removed" {
   expect selected(after_typing("\te\t\x152500\r")) == "✗ Moon cut at 2|3 1✓"
   expect selected(after_typing("\txxe")) == "none marked 1✓"
   expect selected(after_typing("\taStar\t990\t0\t20\t20\ru")) == "✓ Moon 1✓"
+}
+
+test "only the selected area is edited or removed" {
+  var screen = Screen(every_kind_of_cut()), expected = every_kind_of_cut()
+  _ = screen.press("\tjjes\t\x151\t\x152\t\x153\t\x154\rjx")
+  expected.picture.areas[2] = Area { name: "Ships", left: 1, top: 2, width: 3, height: 4 }
+  _ = expected.picture.areas.remove(3)
+  expect screen.app.plan.value == expected
+
+  // The options form leaves the areas alone too.
+  _ = screen.press("o!\r")
+  expect screen.app.plan.value == Plan { ..expected, title: "Tales!" }
 }
 
 test "a change of options recalculates the shelf" {
