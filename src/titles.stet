@@ -77,6 +77,16 @@ pub spec fn TitleFit.judges(self, title: Str, spine: Mm, height: Mm, lettering: 
 pub fn TitleFit.of(title: Str, spine: Mm, height: Mm, lettering: Lettering) -> TitleFit {
   claim result.judges(title, spine, height, lettering)
 
+  // With just the room that's said to be spare taken away, or what's missing added, they'd fit
+  // exactly.
+  claim every other_spine: Mm {
+    every other_height: Mm {
+      are_inside(result.lines, other_spine, other_height, lettering)
+        == (other_spine.units >= spine.units - result.spare_width.units
+          and other_height.units >= height.units - result.spare_length.units)
+    }
+  }
+
   room = height - Mm(lettering.end_margin_mm) * 2
   lines = break_into_lines(title, room, lettering)
   var longest: Mm = 0
