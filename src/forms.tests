@@ -24,9 +24,11 @@ test "an area's form leaves it as it was" {
 test "an area has to stay inside the picture" {
   expect complaint(:area(0), :left, "3000") == "accepted"
   expect complaint(:area(0), :left, "3001") == "The picture is only 4000 px wide."
+  expect complaint(:area(0), :height, "9000") == "accepted"
   expect complaint(:area(0), :height, "9001") == "The picture is only 10000 px high."
   expect complaint(:options, :picture_width, "2300") == "accepted"
   expect complaint(:options, :picture_width, "2299").ends_with("enough to hold Moon.")
+  expect complaint(:options, :picture_height, "4000") == "accepted"
   expect complaint(:options, :picture_height, "3999").ends_with("enough to hold Moon.")
 }
 

@@ -46,6 +46,14 @@ test "a file that isn't a plan is refused" {
   expect main() == 1 and Log.lines.any(line => line.contains("can't read plan.json"))
 }
 
+test "the folder's picture is shown on the shelf" {
+  run_as_written()
+  has_picture = each(false, true)
+  if has_picture { Fs.files["set/picture.ppm"] = copy "P6 1 1 255 abc".bytes }
+  Stdin.after(1s, "q")
+  expect main() == 0 and Stdout.out.contains("▀") == has_picture
+}
+
 test "a damaged picture is refused" {
   run_as_written()
   Fs.files["set/picture.ppm"] = copy "P6 9 9 255 abc".bytes

@@ -156,17 +156,43 @@ test "no area is cut without a mark, or marked without a cut" (sketch: Sketch, r
   }
 }
 
+// Returns the colour in which these words first appear.
+fn color_of(words: Str, app: App) -> Color? {
+  var frame = Frame.new((120, 61))
+  draw(edit frame, app, Layout.of(app.plan))
+  frame.runs().flat_map(runs => runs).first_where(run => run.text.contains(words))?.style.color
+}
+
 test "an outline is green if its area is whole, red if it's cut, and yellow if it's selected" {
   var app = App { ..App.new(every_kind_of_cut()), area: 2 }
   expect color_of("Ship", app) == good and color_of("Sea", app) == bad
   app.switch_focus()
   expect color_of("Ship", app) == chosen and color_of("Sea", app) == bad
+
+  trimmed = Area { name: "Moon", left: 1500, top: 0, width: 500, height: 5000 }
+  expect color_of("└", with_area(trimmed, height: 12_000)) == bad
 }
 
-fn color_of(name: Str, app: App) -> Color? {
-  var frame = Frame.new((60, 31))
-  draw(edit frame, app, Layout.of(app.plan))
-  frame.runs().flat_map(runs => runs).first_where(run => run.text.contains(name))?.style.color
+test "a title that doesn't fit is red, and so is its label" {
+  var app = App { ..App.new(three_volumes()), is_shelf_large: true }
+  app.select(1, 0)
+  app.move_story(-1, 0)
+  expect color_of("1✓", app) == :green and color_of("2✗", app) == :red
+  expect color_of("E", app) == :rgb(255, 255, 255) and color_of("d", app) == bad
+}
+
+test "a long shelf scrolls, and keeps the marks at its edges" {
+  // Each spine is four columns, so every fifth column is a gap, and all of them cut the sea.
+  area = Area { name: "Sea", left: 0, top: 2399, width: 3000, height: 1 }
+  volumes = List.filled(30, plan.Volume { title: "Part" })
+  var app = App.new(Plan { title: "Long", picture: Picture { areas: [area] }, volumes })
+  app.select(15, 0)
+  columns = each(20..30)
+  row = drawn(app, (columns, 2))[0].char_list()
+  expect row.size == columns
+  for column, cell in row {
+    expect (cell == '✗') == ((column - columns / 2).floor_mod(5) == 2)
+  }
 }
 
 test "on a long shelf, a cut is marked beside the selected book" {
@@ -189,6 +215,13 @@ test "a title that doesn't fit is marked below its spine" {
 test "the large shelf has the titles down the spines" {
   lines = drawn(App { ..App.new(three_volumes()), is_shelf_large: true }, (30, 21))
   expect lines[7..12].map(line => line.char_list()[2]) == "Early".char_list()
+}
+
+test "a title's second line is to the left of its first" {
+  var plan = three_volumes()
+  plan.volumes[1].title = "Abcdefghijkl Mnopqrstuvwx"
+  lines = drawn(App { ..App.new(plan), is_shelf_large: true }, (30, 41))
+  expect lines.any(line => line.contains("x░l"))
 }
 
 test "any plan can be drawn at any size" (plan: Plan, columns: u8, rows: u8, is_shelf_large: Bool) {

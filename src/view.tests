@@ -10,6 +10,7 @@ const up = "\x1b[A"
 const down = "\x1b[B"
 const right = "\x1b[C"
 const shift_right = "\x1b[1;2C"
+const home = "\x1b[H"
 const end = "\x1b[F"
 
 type Screen { app: App, session: ui.Session }
@@ -229,6 +230,38 @@ test "the list of areas names every cut" {
   ] {
     expect row_of(frame, 2 + index).ends_with(ending)
   }
+}
+
+test "what's wrong is red, and what's right is green" {
+  var plan = every_kind_of_cut()
+  plan.lettering.line_height_mm = 9
+  var screen = Screen(plan)
+  runs = screen.press("").runs().flat_map(row => row)
+  for words in [
+    "✗ 4 areas cut", "✗ Sky", "✗ Star", "✗ Gull", "✗ 1 mm too wide", "✓ Ship", "✓ title",
+  ] {
+    color = runs.first_where(run => run.text.contains(words))?.style.color
+    expect color == if words.starts_with("✓") { :green } else { :red }
+  }
+}
+
+test "a lane that has scrolled into view shows its own book's figures" {
+  volumes = List.filled_by(12, i => Volume {
+    title: "Part",
+    stories: [Story { title: "Poem", pages: 1 }, Story { title: "Tale", pages: 16 * i + 1 }],
+  })
+
+  plan = Plan { title: "Long", volumes }
+  var screen = Screen(plan)
+  frame = screen.press("l".repeat(11) + end)
+  slice = Layout.of(plan).shelf.slices[11]
+  rows = List.filled_by(frame.rows, row => row_of(frame, row))
+  for ending in ["│12 Part", "│192 pp 15.56 mm", "│7 spare", "│{slice.from}–3000 px"] {
+    expect rows.any(row => row.ends_with(ending))
+  }
+
+  expect row_of(frame, -2) == "Tale: volume 12, pages 9–185"
+  expect row_of(screen.press(home), -2) == "Poem: volume 12, pages 7–7"
 }
 
 test "an area that's only trimmed at the head is a problem" {
