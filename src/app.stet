@@ -163,7 +163,12 @@ pub fn App.remove_area(edit self) {
   @notice = :done("Removed {area.name}. Press u to undo.")
 }
 
-fn App.version(self) -> Version { Version { plan: @plan, cursor: @cursor, area: @area } }
+fn App.version(self) -> Version {
+  // The claims on undo and redo speak of the plan through this.
+  claim result.plan == @plan
+
+  Version { plan: @plan, cursor: @cursor, area: @area }
+}
 
 fn App.restore(edit self, version: Version) {
   (@plan, @cursor, @area) = (version.plan, version.cursor, version.area)
