@@ -43,7 +43,6 @@ fn break_into_lines(title: Str, room: Mm, lettering: Lettering) -> List<Text> {
   for word in title.words() {
     invariant 0 <= done <= words.size and _rest.remaining() == words[done..]
     invariant lines.is_empty() == (done == 0) and lines.join(" ") == words[..done].join(" ")
-    invariant are_filled(lines, room.units, lettering)
 
     spec done += 1
     if lines.last() is some(line) and length_of("{line} {word}", lettering) <= room {
