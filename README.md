@@ -43,18 +43,53 @@ For any plan that the program accepts, whenever the calculation returns:
 
 - Every story has all of its pages in one run, shares none of them, and starts on the first
   right-hand page that's free.
+- The contents have room for every story, and take no page more than they need. An empty volume has
+  one.
 - Each volume's page count is a multiple of the section size, with no section to spare, and its spine
   is as wide as its leaves and covers.
 - The slices and gaps cover the picture's width exactly, with no overlap. Each edge is within half a
   pixel of its true place.
-- A protected area is flagged exactly when it isn't whole on one spine.
-- A title is said to fit exactly when its lines stay inside the spine's margins. Breaking it into
-  those lines is only tested, and a line's length is an estimate from the average letter width.
-- Moving a story puts it where it was sent, and loses, doubles or reorders no other. Turning a key
-  into that move is only tested.
+- A protected area is flagged exactly when it isn't whole on one spine. Its cuts are just the gaps
+  that run through it, from left to right, and the head of the spines if it reaches above that.
+- A book's title lines have the words of its own volume's title, whole and in order. A line only ends
+  where the next word wouldn't fit, and only a single word can overrun.
+- A title is said to fit exactly when those lines stay inside the spine's margins, and the room that's
+  found to be spare or missing is exact. A line's length is an estimate, from the average letter width
+  and the Unicode library's count of its letters.
+
+Of the words that the designer is given:
+
+- The heading's list of problems is empty exactly when every area is whole on one spine and every
+  title fits. Otherwise it has the right count of each.
+- An area's "cut at …" names all of its cuts, and a gap's entry in slices.csv names all the areas that
+  it cuts. Neither names any other.
+- These proofs stop at the words. Putting them on the screen, or in the right row of slices.csv, is
+  only tested. A narrow screen shortens them, with an ellipsis.
+
+Of changes and files:
+
+- Moving a story puts it where it was sent, keeps the cursor on it, and loses, doubles or reorders no
+  other. It changes nothing else in the plan. Choosing the place from the key is only tested.
+- Recording a change keeps the plan as it was, undo goes back to that, and redo returns from there.
+  That every key's change gets recorded is only tested.
+- Only a save, and the rescue of unsaved work, change any file. A rescue never replaces one.
+- Unless it's told to overwrite, a save takes a lock and reads the saved plan before it changes a file.
+  It only goes on if there's no plan, or the one that it expected, or the one that it's saving. That it
+  holds the lock to the end, expects the right plan and only overwrites after `o` is only tested.
 
 ## What's only tested
 
-The screen and its preview, the forms, undo, reading the files, and the text of the saved ones. So is
-saving: through crashes and failing disks, and by two copies at once. Numbers are checked for range
-as they come in, and arithmetic is checked for overflow as it runs.
+- The screen and its preview. The shelf's ✗ marks are compared with a plain model on generated sets,
+  and so is what the keys do to the stories and volumes.
+- The text of the saved files, apart from a gap's list of cuts. That includes a spine's problems in
+  slices.csv, such as "head cuts". Each cell, and each entry of the contents, is checked on generated
+  sets.
+- The count of spare pages, and the wording of how much too big a title is.
+- The forms, and reading the files.
+- Saving through crashes and failing disks, and by two copies at once; the "unsaved" warning; and
+  keeping unsaved work after Ctrl-C or a signal.
+
+## What's checked as it runs
+
+Numbers and titles are checked as they come in. Arithmetic is checked for overflow, and positions in
+lists for range. Nothing proves that those last checks never fail.
