@@ -39,7 +39,8 @@
   nothing overflows, a count of pages or pixels is at most 1,000,000, a length 10 m and a leaf 10 mm.
 - A plan.json with a mistake or an unknown field, or a damaged picture.ppm, stops the program from
   starting, with the reason.
-- The preview isn't to scale: each gap is one column, and each spine at least four.
+- The preview isn't to scale: each gap is one column, and each spine at least four. It only scrolls if
+  the books wouldn't all fit at that width.
 - On the shelf, no outline hides a cut's mark. A gap that cuts an area above the head of the spines is
   marked at its top.
 - `q` asks about unsaved changes. Ctrl-C or a signal keeps them in a new unsaved-N.json, or prints them

@@ -77,9 +77,19 @@ fn spine_columns(app: App, layout: Layout, columns: Int, rows: Int) -> List<Int>
   true_columns = F64(layout.shelf.width) / F64(app.plan.binding.spine_height_mm) * F64(rows * 2)
   room = min(F64(columns), true_columns * max_stretch) - F64(layout.shelf.gaps.size)
   all_spines = F64(layout.books.sum(book => book.spine))
-  layout.books.map(book => {
+  var widths = layout.books.map(book => {
     max((F64(book.spine) / all_spines * room).to_int_clamped(0, columns), min_spine_columns)
   })
+
+  // The widest books make up for the thin ones that were widened, if that keeps them all in view.
+  available = columns - layout.shelf.gaps.size
+  if widths.size * min_spine_columns <= available {
+    while widths.sum() > available and widths.find_max_by(width => width) is some(widest) {
+      widths[widest] -= 1
+    }
+  }
+
+  widths
 }
 
 // Centres the shelf, or if it's too long for that, the selected book.

@@ -181,6 +181,21 @@ test "a title that doesn't fit is red, and so is its label" {
   expect color_of("E", app) == :rgb(255, 255, 255) and color_of("d", app) == bad
 }
 
+test "thin books beside thick ones don't push the end of the shelf out of view" {
+  sketch = Sketch {
+    first: [331, 383],
+    later: [[323, 283, 395], [], [], []],
+    corners: [],
+    gap: 0,
+    spine_height: 1,
+  }
+
+  // Five spines and four gaps need 24 columns.
+  lines = drawn(App.new(sketch.plan()), (each(24..=100), 2))
+  expect lines[1].words().list().join(" ") == "1✗ 2✗ 3✗ 4✗ 5✗"
+  expect lines[0].words().all(spine => spine.char_count() >= 4)
+}
+
 test "a long shelf scrolls, and keeps the marks at its edges" {
   // Each spine is four columns, so every fifth column is a gap, and all of them cut the sea.
   area = Area { name: "Sea", left: 0, top: 2399, width: 3000, height: 1 }
