@@ -1,0 +1,30 @@
+// These tests run the real main on a simulated machine, where a signal can end it.
+import server/scenarios { HostProcess }
+import ./main
+import ./plan { Plan }
+import ./samples { three_volumes }
+
+// Starts the program on a simulated machine, moves a story, and then makes the disk slow.
+fn start_with_unsaved_move() -> HostProcess {
+  scenarios.write_file("set/plan.json", three_volumes().to_json())
+  program = scenarios.start_command("set", has_terminal: true)
+  program.type_text("L")
+  expect scenarios.becomes_true(1s, () => program.terminal_output().contains("unsaved"))
+  scenarios.set_disk_fault(:slow(200ms))
+  program
+}
+
+fn is_move_kept() -> Bool {
+  scenarios.read_file("set/unsaved-1.json") is some(kept)
+    and Plan.from_json(kept).volumes[1].stories[0].title == "Ash"
+}
+
+test "a second Ctrl-C doesn't cut the rescue short" with scenarios {
+  scenarios.run(main.main, autostart: false, () => {
+    program = start_with_unsaved_move()
+    program.type_text("\x03")
+    scenarios.wait(100ms)
+    program.signal(:int)  // The terminal has been put back, so now that key is a signal.
+    expect program.wait_for_exit(10s) == 130 and is_move_kept()
+  })
+}
