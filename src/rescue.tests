@@ -28,3 +28,33 @@ test "a second Ctrl-C doesn't cut the rescue short" with scenarios {
     expect program.wait_for_exit(10s) == 130 and is_move_kept()
   })
 }
+
+type Signal = int | term | hup | quit
+type Milliseconds = Int where 0 <= it <= 400
+type LaterSignals = List<(Milliseconds, Signal)> where it.size <= 4
+
+fn send(signal: Signal, program: HostProcess) {
+  program.signal(match signal {
+    :int => :int
+    :term => :term
+    :hup => :hup
+    :quit => :quit
+  })
+}
+
+test "unsaved work is kept, however often the program is told to stop" (
+  first: Signal?,
+  later: LaterSignals,
+) with scenarios {
+  scenarios.run(main.main, autostart: false, () => {
+    program = start_with_unsaved_move()
+    if first is some(signal) { send(signal, program) } else { program.type_text("\x03") }
+    for (delay, signal) in later {
+      scenarios.wait(Duration.from_ms(delay))
+      if program.exit_code() is none { send(signal, program) }
+    }
+
+    expect program.wait_for_exit(10s) is not none and is_move_kept()
+    expect scenarios.read_file("set/plan.json") == three_volumes().to_json()
+  })
+}
