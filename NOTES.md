@@ -44,7 +44,7 @@
 - On the shelf, no outline hides a cut's mark. A gap that cuts an area above the head of the spines is
   marked at its top.
 - `q` asks about unsaved changes. Ctrl-C or a signal keeps them in a new unsaved-N.json, or prints them
-  if that fails.
+  if that fails. Another Ctrl-C or signal doesn't cut that short, but a signal only allows five seconds.
 - If a save fails or is called off before the plan is safe, the plan counts as unsaved until the next
   one, even after undo, since plan.json may have changed.
 - A save asks before it overwrites a plan.json that someone else has changed. It replaces contents.txt

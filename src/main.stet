@@ -4,6 +4,7 @@
 import cli
 import io
 import screen_io { ScreenIo }
+import sockets
 import terminal
 import extra/term_ui as ui
 import ./app { App }
@@ -59,11 +60,16 @@ fn main() -> u8 {
 
   var app = App.new(saved)
   app.artwork = artwork.map(colors => Frozen.of(colors))
-  ending = run_on_screen(edit app, folder) catch e {
+
+  // The screen still gets these signals. Once it has closed, one would cut the rescue short.
+  ending = sockets.ignore_signals([:int, :term, :hup, :quit], () => {
+    how = run_on_screen(edit app, folder)
+    if how is :interrupted and app.has_unsaved_changes() { keep_unsaved(app.plan, folder) }
+    how
+  }) catch e {
     return io.report(1, "spines: can't use the terminal: {e}")
   }
 
-  if ending is :interrupted and app.has_unsaved_changes() { keep_unsaved(app.plan, folder) }
   match ending {
     :quit => 0
     :interrupted => 130  // as a shell reports Ctrl-C
