@@ -413,6 +413,14 @@ test "someone else's changes are only overwritten after o" {
   expect files.read_plan("set") == screen.app.plan.value
 }
 
+test "a title that's typed just after a save doesn't overwrite someone else's changes" {
+  var screen = Screen(three_volumes())
+  io.make_folders("set")
+  io.save("set/plan.json", Plan.new().to_json())
+  _ = screen.press("Ls" + "aLow Tide")
+  expect files.read_plan("set") == Plan.new()
+}
+
 test "saving on the way out asks before it overwrites, even in a set that began as new" {
   var screen = Screen(three_volumes())
   if each(false, true) { screen.app = App.new(none) }
