@@ -421,6 +421,23 @@ test "a title that's typed just after a save doesn't overwrite someone else's ch
   expect files.read_plan("set") == Plan.new()
 }
 
+// The question comes as a surprise, so the next keys were probably meant for something else.
+test "no letter, and no key that has a use elsewhere, answers the question about overwriting" {
+  var elsewhere = Screen(three_volumes(), (30, 6))
+  _ = elsewhere.press(each("", "\t", "a", "?", "Lq"))
+  letters = List.filled_by(95, i => tui.Event.key(:char(Char(u8(' ' + i))), :plain))
+  io.make_folders("set")
+  io.save("set/plan.json", Plan.new().to_json())
+  for event in elsewhere.session.active_events() + letters {
+    var screen = Screen(three_volumes(), (30, 6))
+    _ = screen.press("s")
+    expect screen.app.dialog is some(:confirm_overwrite)
+    screen.session.send_event(event)
+    _ = screen.press("")
+    expect files.read_plan("set") == Plan.new()
+  }
+}
+
 test "saving on the way out asks before it overwrites, even in a set that began as new" {
   var screen = Screen(three_volumes())
   if each(false, true) { screen.app = App.new(none) }
