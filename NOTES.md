@@ -47,5 +47,7 @@
   if that fails. Another Ctrl-C or signal doesn't cut that short, but a signal only allows five seconds.
 - If a save fails or is called off before the plan is safe, the plan counts as unsaved until the next
   one, even after undo, since plan.json may have changed.
-- A save asks before it overwrites a plan.json that someone else has changed. It replaces contents.txt
-  and slices.csv without asking. One that fails may leave those two missing, but never out of date.
+- A save asks before it overwrites a plan.json that someone else has changed. Only Ctrl-O says yes, so
+  that keys that were typed ahead can't.
+- A save replaces contents.txt and slices.csv without asking. One that fails may leave those two
+  missing, but never out of date.

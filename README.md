@@ -75,7 +75,7 @@ Of changes and files:
 - Only a save, and the rescue of unsaved work, change any file. A rescue never replaces one.
 - Unless it's told to overwrite, a save takes a lock and reads the saved plan before it changes a file.
   It only goes on if there's no plan, or the one that it expected, or the one that it's saving. That it
-  holds the lock to the end, expects the right plan and only overwrites after `o` is only tested.
+  holds the lock to the end, expects the right plan and only overwrites after Ctrl-O is only tested.
 
 ## What's only tested
 

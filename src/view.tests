@@ -6,6 +6,7 @@ import ./samples { Sketch, every_kind_of_cut, three_volumes }
 with Fs, Disk, FileInfo, FileControl = FakeDisk.new()
 
 const escape = "\x1b"
+const ctrl_o = "\x0f"
 const up = "\x1b[A"
 const down = "\x1b[B"
 const right = "\x1b[C"
@@ -396,11 +397,11 @@ test "a save that fails may have replaced plan.json, so undo doesn't clear the w
   _ = simulate(replay: "error(Disk.close, 4, failed(other))", () => screen.press("s"))
   expect files.read_plan("set") == screen.app.plan.value
   expect screen.press("uq").text().contains("Save your changes?")
-  _ = screen.press("so")
+  _ = screen.press("s" + ctrl_o)
   expect files.read_plan("set") == three_volumes() and not screen.app.has_unsaved_changes()
 }
 
-test "someone else's changes are only overwritten after o" {
+test "someone else's changes are only overwritten after Ctrl-O" {
   var screen = Screen(three_volumes())
   _ = screen.press("s")
   theirs = each(Plan.new().to_json(), Text("half an edit"))
@@ -409,7 +410,7 @@ test "someone else's changes are only overwritten after o" {
   _ = screen.press(escape)
   expect io.read_text("set/plan.json") == theirs
 
-  _ = screen.press("so")
+  _ = screen.press("s" + ctrl_o)
   expect files.read_plan("set") == screen.app.plan.value
 }
 
