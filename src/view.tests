@@ -477,6 +477,11 @@ test "a form with a mistake stays open at that field" {
   expect order_after("aFir\t12" + escape + "L") == "B|AC|DE"
 }
 
+test "a short screen says why the options were refused" {
+  var screen = Screen(three_volumes(), (80, 16))
+  expect screen.press("o\tx\r").text().contains("Picture width (px) must be a whole number")
+}
+
 test "volumes are added and retitled, and only an empty one is removed" {
   expect order_after("nExtra\rhL") == "B|A|C|DE"
   expect after_typing("lt Years\r").text().contains("2 Middle Years")
