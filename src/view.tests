@@ -482,6 +482,25 @@ test "a short screen says why the options were refused" {
   expect screen.press("o\tx\r").text().contains("Picture width (px) must be a whole number")
 }
 
+type Height = Int where 8 <= it <= 24
+
+test "a refused form shows the reason, the field and the way out" (
+  rows: Height,
+  wrong: u8,
+  onward: u8,
+) {
+  var screen = Screen(three_volumes(), (80, rows))
+  _ = screen.press(each("o", "e", "t", "\te"))
+  some(:form(form)) = copy screen.app.dialog else panic("no form opened")
+
+  // No field may be blank. Enter may be pressed in any other.
+  count = form.entries.size
+  frame = screen.press("\t".repeat(wrong % count) + "\x15" + "\t".repeat(onward % count) + "\r")
+  label = form.entries[wrong % count].field.label
+  expect frame.text().contains("{label} must be") and frame.text().contains("Esc cancel")
+  expect frame.text().contains("│ {label}  ")
+}
+
 test "volumes are added and retitled, and only an empty one is removed" {
   expect order_after("nExtra\rhL") == "B|A|C|DE"
   expect after_typing("lt Years\r").text().contains("2 Middle Years")
