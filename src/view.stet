@@ -118,16 +118,20 @@ fn form_dialog(edit app: App, take form: Form) {
   label_columns = form.entries.map(entry => entry.field.label.size).max() else 0
   ui.dialog("form", copy form.heading, width: :fixed(64), () => {
     var is_submitted = false
-    for edit entry in form.entries {
-      ui.row(gap: 2, () => {
-        ui.label(
-          entry.field.label,
-          style: Style { bold: ui.has_focus(entry.field.name) },
-          width: :fixed(label_columns),
-        )
-        if ui.text_input(entry.field.name, edit entry.text) { is_submitted = true }
-      })
-    }
+
+    // On a short screen only the fields scroll, so that a mistake and the keys stay in view.
+    ui.scroll("fields", takes_focus: false, height: :at_most(form.entries.size), () => {
+      for edit entry in form.entries {
+        ui.row(gap: 2, () => {
+          ui.label(
+            entry.field.label,
+            style: Style { bold: ui.has_focus(entry.field.name) },
+            width: :fixed(label_columns),
+          )
+          if ui.text_input(entry.field.name, edit entry.text) { is_submitted = true }
+        })
+      }
+    })
 
     if form.mistake is some(mistake) { ui.text(mistake.message, style: Style { color: :red }) }
     ui.label("Enter accept  Tab next field  Ctrl-U clear  Esc cancel", style: Style { dim: true })
