@@ -239,6 +239,19 @@ test "a title's second line is to the left of its first" {
   expect lines.any(line => line.contains("x░l"))
 }
 
+// Returns the large shelf of a set with one thick book, which has room for ten letters in a line.
+fn with_title(title: Str) -> App {
+  volume = plan.Volume { title, stories: [plan.Story { title: "Tale", pages: 2000 }] }
+  var one = Plan { ..three_volumes(), picture: Picture {}, volumes: [volume] }
+  one.lettering.letter_width_mm = 8
+  App { ..App.new(one), is_shelf_large: true }
+}
+
+test "a title that has more lines than the preview has room for ends in an ellipsis" {
+  lines = drawn(with_title("Collected Stories Part Two"), (4, 11))
+  expect lines[..10].map(line => "{line.char_list()[0]}").join("").contains("Stories…")
+}
+
 test "any plan can be drawn at any size" (plan: Plan, columns: u8, rows: u8, is_shelf_large: Bool) {
   expect drawn(App { ..App.new(plan), is_shelf_large }, (Int(columns), Int(rows))).size <= rows
 }
