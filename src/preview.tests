@@ -252,6 +252,28 @@ test "a title that has more lines than the preview has room for ends in an ellip
   expect lines[..10].map(line => "{line.char_list()[0]}").join("").contains("Stories…")
 }
 
+type WordSize = Int where 1 <= it <= 5
+type Words = List<(WordSize, Bool)> where 1 <= it.size <= 8
+type Columns = Int where 4 <= it <= 16
+
+test "a title is drawn whole if there's room, and with an ellipsis if there isn't" (
+  words: Words,
+  columns: Columns,
+  rows: Rows,
+) {
+  title = words.map(((size, is_wide)) => (if is_wide { "雪" } else { "a" }).repeat(size)).join(" ")
+  app = with_title(title)
+  layout = Layout.of(app.plan)
+  lines = layout.books[0].title.lines
+
+  // A line takes two columns, and a letter takes one row, however wide it is.
+  has_room = 2 * lines.size <= spine_columns(app, layout, columns, rows)[0]
+    and lines.all(line => line.char_count() <= rows)
+  shown = drawn(app, (columns, rows + 1)).join("")
+  expect shown.contains("…") == not has_room
+  expect not has_room or ["a", "雪"].all(letter => shown.count(letter) == title.count(letter))
+}
+
 test "any plan can be drawn at any size" (plan: Plan, columns: u8, rows: u8, is_shelf_large: Bool) {
   expect drawn(App { ..App.new(plan), is_shelf_large }, (Int(columns), Int(rows))).size <= rows
 }

@@ -293,6 +293,14 @@ test "the heading counts problems that are out of sight, however long the set's 
   expect last.text().contains("–31 of 31")
 }
 
+test "the count of areas is whole, or ends in an ellipsis" {
+  var plan = three_volumes()
+  plan.picture.areas = List.filled(31, plan.picture.areas[0])
+  var screen = Screen(plan, (each(50..=80), 24))
+  row = row_of(screen.press(""), 1)
+  expect row.ends_with(" of 31") or row.ends_with("…")
+}
+
 test "v fills the screen with the shelf, and keeps its marks" {
   var screen = Screen(every_kind_of_cut())
   large = screen.press("v")
