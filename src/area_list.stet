@@ -34,6 +34,7 @@ pub fn draw(edit frame: Frame, app: App, layout: Layout) {
   }
 
   if end - first < areas.size {
-    frame.put(16, 0, "{first + 1}–{end} of {areas.size}", Style { dim: true })
+    shown = tui.truncate("{first + 1}–{end} of {areas.size}", max(frame.columns - 16, 0))
+    frame.put(16, 0, shown, Style { dim: true })
   }
 }

@@ -152,12 +152,19 @@ fn draw_cuts(edit frame: Frame, spine: Spine, index: Size, area: Area, cuts: Cut
   }
 }
 
-// The first line is on the right, as it is when a title reads downward.
+// The first line is on the right, as it is when a title reads downward. Each letter takes a row.
 fn draw_title(edit frame: Frame, spine: Spine, title: TitleFit) {
   (columns, rows) = (spine.across.cells, spine.down.cells)
+  if rows == 0 { return }
   lines = title.lines.first_items(columns / 2)
   for number, line in lines {
-    letters = unicode.graphemes(tui.truncate(line, rows)).map(letter => Text(letter))
+    var letters = unicode.graphemes(line).map(letter => Text(letter))
+    hides_later_lines = number == lines.size - 1 and lines.size < title.lines.size
+    if letters.size > rows or hides_later_lines {
+      letters.truncate(rows - 1)
+      letters.push("…")
+    }
+
     column = (columns + 2 * lines.size) / 2 - 2 * number - 2
     top = (rows - letters.size) / 2
     color = if title.fits() { Color.rgb(255, 255, 255) } else { bad }
