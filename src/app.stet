@@ -70,6 +70,7 @@ pub fn App.change_to(edit self, take changed: Plan) {
   claim @plan.value == old changed and @saved == old @saved
   claim @past
     == if old changed == old @plan.value { old @past } else { old @past + [(old self).version()] }
+  claim if old changed != old @plan.value { @future.is_empty() }
 
   if changed == @plan.value { return }
   @past.push(@version())
@@ -88,6 +89,18 @@ pub fn App.move_story(edit self, across: Int, down: Int) {
   }
 
   claim if (old self).has_story() { @selected_story() == (old self).selected_story() }
+
+  // If there's a story to move and a lane to move it to, it goes there, as near to the row as it
+  // can, and that's the only change to the plan. Otherwise nothing happens.
+  spec from = old @cursor
+  spec lane = from.volume + across
+  claim if (old self).selected_story() is not none and 0 <= lane < (old @plan.volumes).size {
+    plan.is_move(old @plan.value, @plan.value, from, @cursor)
+      and @cursor.volume == lane
+      and @cursor.row == max(min(from.row + down, @plan.volumes[lane].stories.size - 1), 0)
+  } else {
+    self == old self
+  }
 
   if not @has_story() { return }
   volume = Size.of(@cursor.volume + across) else return
@@ -179,7 +192,11 @@ pub fn App.undo(edit self) {
     @version() == version
       and @past + [version] == old @past
       and @future == old @future + [(old self).version()]
+  } else {
+    self == old self
   }
+
+  claim @saved == old @saved and @is_saved_in_doubt == old @is_saved_in_doubt
 
   version = @past.pop() else return
   @future.push(@version())
@@ -191,7 +208,11 @@ pub fn App.redo(edit self) {
     @version() == version
       and @future + [version] == old @future
       and @past == old @past + [(old self).version()]
+  } else {
+    self == old self
   }
+
+  claim @saved == old @saved and @is_saved_in_doubt == old @is_saved_in_doubt
 
   version = @future.pop() else return
   @past.push(@version())

@@ -82,6 +82,20 @@ pub spec fn copies(story: Story, volumes: [Volume]) -> Int {
 
 spec fn without(stories: [Story], row: Int) -> [Story] { stories[..row] + stories[row + 1..] }
 
+// Whether the story at `from` is now at `to`, all the others have kept their volumes and their
+// order, and nothing else has changed.
+pub spec fn is_move(before: Plan, after: Plan, from: Place, to: Place) -> Bool {
+  after.volumes.size == before.volumes.size
+    and after.volumes[to.volume].stories[to.row] == before.volumes[from.volume].stories[from.row]
+    and (every i in 0..after.volumes.size {
+      (was, now) = (before.volumes[i].stories, after.volumes[i].stories)
+      (if i == to.volume { without(now, to.row) } else { now })
+        == (if i == from.volume { without(was, from.row) } else { was })
+    })
+    and (every i, volume in after.volumes { volume.title == before.volumes[i].title })
+    and after == Plan { ..before, volumes: after.volumes }
+}
+
 // Takes a story out of its volume, and puts it in so that it ends up at `to`.
 pub fn Plan.move_story(edit self, from: Place, to: Place) {
   require from.volume < @volumes.size and from.row < @volumes[from.volume].stories.size
@@ -91,18 +105,7 @@ pub fn Plan.move_story(edit self, from: Place, to: Place) {
   // No story is lost, doubled or changed.
   claim every story: Story { copies(story, @volumes) == copies(story, old @volumes) }
 
-  // It lands where it was sent, and all the others keep their volumes and their order.
-  claim @volumes.size == (old @volumes).size
-  claim @volumes[to.volume].stories[to.row] == (old @volumes)[from.volume].stories[from.row]
-  claim every i in 0..@volumes.size {
-    (before, after) = ((old @volumes)[i].stories, @volumes[i].stories)
-    (if i == to.volume { without(after, to.row) } else { after })
-      == (if i == from.volume { without(before, from.row) } else { before })
-  }
-
-  // Nothing else changes.
-  claim every i, volume in @volumes { volume.title == (old @volumes)[i].title }
-  claim self == Plan { ..old self, volumes: @volumes }
+  claim is_move(old self, self, from, to)
 
   story = @volumes[from.volume].stories.remove(from.row)
   @volumes[to.volume].stories.insert(to.row, story)
