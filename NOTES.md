@@ -7,9 +7,25 @@
   scaled, in proportion, to span the shelf. The other reading, a picture of a fixed size and gaps that
   take up the slack, has no answer once the books are wider than the picture.
 - **What happens to the picture's height?** It stands on the foot of the spines. If it's then too
-  tall, its top is trimmed off, and a protected area that this trim reaches is flagged too.
+  tall, its top is trimmed off, and a protected area that this trim reaches is flagged too. If it's too
+  short, the heads of the spines are bare. That shows in the preview and as a negative `top_px`, but
+  the heading can still say "no problems". Should it count as one?
 - **When does a title fit?** The spec names no typeface. A title runs down the spine, may break
   between words into several lines, and is measured by an average letter width that the designer sets.
+  Only a plain space is a place to break, so a Chinese or Japanese title with wide spaces, or none, is
+  one word, and may be called too long when two lines would hold it. Should it break elsewhere?
+- **Should picture.ppm have to match the picture's shape in the options?** It's stretched to that shape
+  without a warning, so a size that was never set, or was mistyped, gives slices for the wrong picture.
+- **Should missing or stale reports be pointed out?** If the plan is saved but a report isn't, the next
+  key clears the message and `q` quits without asking. If plan.json is edited or replaced by hand, the
+  old reports stay until the next save. A mark in the heading could show both.
+- **Should a report keep its permissions, or stay a link?** A save removes contents.txt and slices.csv
+  first, so that a crash can't leave them out of date. They come back as ordinary new files, and a file
+  that one linked to keeps its old figures. Writing over them would keep both, but not that guarantee.
+- **Should the program offer rescued work when it starts?** It names unsaved-N.json only as it ends,
+  which nobody sees if the terminal was closed. What's typed in an open form isn't rescued at all.
+- **Should a save recognise its own failed attempt?** If one fails after replacing plan.json, the next
+  save of a different plan says that "someone else" changed it. Nothing is lost by asking.
 
 ## Rules that must always hold
 
@@ -29,7 +45,7 @@
   right-hand page, and take as many pages as their entries need. An empty volume still has one.
 - A spine's width includes both covers. There are gaps only between books, all of one size.
 - A gap of no width still cuts an area that crosses it. An area that only touches a gap isn't cut.
-- A title breaks only at spaces, and a run of them counts as one. A wide character counts as two
+- A title breaks only at plain spaces, and a run of them counts as one. A wide character counts as two
   letters. Titles may overlap protected areas without a flag.
 - Cuts and titles that don't fit are flagged, but never stop a move or a save.
 - A story that's moved sideways keeps its row, or goes to the end of a shorter lane.
@@ -40,7 +56,7 @@
 - A plan.json with a mistake or an unknown field, or a damaged picture.ppm, stops the program from
   starting, with the reason.
 - The preview isn't to scale: each gap is one column, and each spine at least four. It only scrolls if
-  the books wouldn't all fit at that width.
+  the books wouldn't all fit at that width. A title that it has no room to draw ends in an ellipsis.
 - On the shelf, no outline hides a cut's mark. A gap that cuts an area above the head of the spines is
   marked at its top.
 - `q` asks about unsaved changes. Ctrl-C or a signal keeps them in a new unsaved-N.json, or prints them

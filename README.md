@@ -52,7 +52,8 @@ For any plan that the program accepts, whenever the calculation returns:
 - A protected area is flagged exactly when it isn't whole on one spine. Its cuts are just the gaps
   that run through it, from left to right, and the head of the spines if it reaches above that.
 - A book's title lines have the words of its own volume's title, whole and in order. A line only ends
-  where the next word wouldn't fit, and only a single word can overrun.
+  where the next word wouldn't fit, and only a single word can overrun. Words are what plain
+  spaces separate.
 - A title is said to fit exactly when those lines stay inside the spine's margins, and the room that's
   found to be spare or missing is exact. A line's length is an estimate, from the average letter width
   and the Unicode library's count of its letters.
@@ -68,10 +69,12 @@ Of the words that the designer is given:
 
 Of changes and files:
 
-- Moving a story puts it where it was sent, keeps the cursor on it, and loses, doubles or reorders no
-  other. It changes nothing else in the plan. Choosing the place from the key is only tested.
+- Moving a story puts it in the lane that it was sent to, as near to the row as it can go, keeps the
+  cursor on it, and loses, doubles or reorders no other. It changes nothing else in the plan. Which key
+  sends it which way is only tested.
 - Recording a change keeps the plan as it was, undo goes back to that, and redo returns from there.
-  That every key's change gets recorded is only tested.
+  With nowhere to go they do nothing, and neither changes what counts as saved. That every key's change
+  gets recorded is only tested.
 - Only a save, and the rescue of unsaved work, change any file. A rescue never replaces one.
 - Unless it's told to overwrite, a save takes a lock and reads the saved plan before it changes a file.
   It only goes on if there's no plan, or the one that it expected, or the one that it's saving. That it
@@ -87,7 +90,7 @@ Of changes and files:
 - The count of spare pages, and the wording of how much too big a title is.
 - The forms, and reading the files.
 - Saving through crashes and failing disks, and by two copies at once; the "unsaved" warning; and
-  keeping unsaved work after Ctrl-C or a signal.
+  keeping unsaved work after Ctrl-C or a signal, however many follow.
 
 ## What's checked as it runs
 
