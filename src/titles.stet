@@ -41,6 +41,7 @@ fn break_into_lines(title: Str, room: Mm, lettering: Lettering) -> List<Text> {
   spec var done = 0
   var lines = List<Text>()
   for word in title.words() {
+    // The lines spell the words that are done, and the rest are still to come.
     invariant 0 <= done <= words.size and _rest.remaining() == words[done..]
     invariant lines.is_empty() == (done == 0) and lines.join(" ") == words[..done].join(" ")
 
