@@ -1,8 +1,12 @@
 // These tests run the real main on a copy of the sample, and read its screen of 80 by 24.
+import file_details
 import extra/tui
 import server/scenarios { HostProcess, read_file, write_file }
+import ./layout { Layout }
 import ./main
 import ./plan { Plan }
+import ./reports
+import ./samples { three_volumes }
 
 const sample_plan: [u8] = embed "../sample/plan.json"
 const sample_picture: [u8] = embed "../sample/picture.ppm"
@@ -86,5 +90,81 @@ test "a report that couldn't be saved is marked, but isn't work to rescue" with 
     expect heading(press(program, "j")).contains("stale reports")
     if each(false, true) { expect press(program, "q").contains("Save your changes?") }
     expect exit_after(program, ctrl_c) == 130 and read_file("set/unsaved-1.json") is none
+  })
+}
+
+// Each report's name, and what saving this plan would write there.
+fn reports_of(plan: Plan) -> List<(Text, Text)> {
+  layout = Layout.of(plan)
+  [("contents.txt", reports.contents(plan, layout)), ("slices.csv", reports.slices(plan, layout))]
+}
+
+table Condition | is_stale: Bool {
+  absent        | false
+  current       | false
+  empty         | true
+  cut_short     | true
+  added_to      | true
+  altered       | true
+  denied        | true
+  folder        | true
+  broken_link   | true
+  pipe          | true
+}
+
+fn leave_report(name: Str, current: Str, condition: Condition) {
+  (path, host) = ("set/{name}", scenarios.main_host())
+  match condition {
+    :absent => {}
+    :current | :denied => write_file(path, current)
+    :empty => write_file(path, "")
+    :cut_short => write_file(path, current.trim_suffix("\n"))
+    :added_to => write_file(path, "{current}\n")
+    :altered => write_file(path, current.replace("1", "2"))
+    :folder => write_file("{path}/inside", current)
+    :broken_link => host.run_function(() => file_details.make_symlink("gone", "set/{name}"))
+    :pipe => host.run_function(() => file_details.make_pipe("set/{name}", 0x180))
+  }
+
+  if condition is :denied { host.edit_disk((edit disk) => disk.denied.push(path)) }
+}
+
+test "a set opens with the mark exactly when a report is there and doesn't fit" with scenarios {
+  in_sample(() => {
+    var conditions = [each(Condition.all), each(Condition.absent, :current)]
+    if each(false, true) { conditions.reverse() }
+    is_new = each(false, true)
+    if is_new { scenarios.remove_file("set/plan.json") }
+    opened = if is_new { Plan.new() } else { Plan.from_json(sample_plan) }
+    for index, (name, text) in reports_of(opened) { leave_report(name, text, conditions[index]) }
+
+    is_stale = conditions.any(condition => condition.is_stale)
+    program = start()
+    screen = press(program, "")
+    expect heading(screen).contains("stale reports") == is_stale and not screen.contains("unsaved")
+    expect exit_after(program, "q") == if is_stale { none } else { 0 }
+    if is_stale { expect exit_after(program, ctrl_c) == 130 }
+    expect read_file("set/unsaved-1.json") is none
+  })
+}
+
+test "whichever step of a save fails, the reports are marked until one finishes" with scenarios {
+  in_sample(() => {
+    write_file("set/plan.json", three_volumes().to_json())
+    condition = each(Condition.absent, :current, :altered)
+    for (name, text) in reports_of(three_volumes()) { leave_report(name, text, condition) }
+
+    program = start()
+    _ = press(program, "L")
+    step = each(0..=24)
+    scenarios.main_host().edit_disk((edit disk) => { disk.failing_changes = [step] })
+    is_finished = press(program, "s").contains("Saved plan.json")
+    expect is_finished or step < 24  // So every step has been tried.
+    expect heading(press(program, "ur")).contains("stale reports") == not is_finished
+
+    if not is_finished { expect not press(program, "s").contains("stale reports") }
+    for (name, text) in reports_of(Plan.from_json(text_of("set/plan.json"))) {
+      expect read_file("set/{name}") == text
+    }
   })
 }
