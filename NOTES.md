@@ -16,9 +16,9 @@
   one word, and may be called too long when two lines would hold it. Should it break elsewhere?
 - **Should picture.ppm have to match the picture's shape in the options?** It's stretched to that shape
   without a warning, so a size that was never set, or was mistyped, gives slices for the wrong picture.
-- **Should missing or stale reports be pointed out?** If the plan is saved but a report isn't, the next
-  key clears the message and `q` quits without asking. If plan.json is edited or replaced by hand, the
-  old reports stay until the next save. A mark in the heading could show both.
+- **Is a save that changes no file a reason for "stale reports"?** One that fails is, even if it never
+  got the lock, since it didn't write them. One that's called off at the question about overwriting
+  hasn't failed, so it leaves the mark as it was, and the plan counts as unsaved.
 - **Should a report keep its permissions, or stay a link?** A save removes contents.txt and slices.csv
   first, so that a crash can't leave them out of date. They come back as ordinary new files, and a file
   that one linked to keeps its old figures. Writing over them would keep both, but not that guarantee.
@@ -37,6 +37,7 @@
 5. Any cut through a protected area is flagged, and an area that isn't flagged is whole on one spine.
 6. A title that's said to fit does fit.
 7. What's saved is what the screen showed, and my work is never lost or overwritten unless I say so.
+8. Opening or saving a plan never leaves reports that don't fit it unmarked.
 
 ## Other rules
 
@@ -67,3 +68,8 @@
   that keys that were typed ahead can't.
 - A save replaces contents.txt and slices.csv without asking. One that fails may leave those two
   missing, but never out of date.
+- The heading says "stale reports" if, at the start, either report exists but is unreadable or isn't
+  what saving the opened plan would write, and after a save that fails. A broken link, or anything else
+  that isn't a file, is unreadable. A report that's just absent at the start gets no mark.
+- Only a save that finishes clears that mark. While it shows, `q` asks as it does about unsaved
+  changes. Stale reports never stop the program from starting, and aren't work for Ctrl-C to rescue.

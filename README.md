@@ -33,6 +33,9 @@ to volume 5.
 | contents.txt | Written at each save: every volume's contents pages, with form feeds between them. |
 | slices.csv | Written at each save: every spine and gap, in millimetres and in the picture's pixels, with any problem that it has. |
 
+If the heading says "stale reports", contents.txt and slices.csv may not fit the plan, so save before
+you send them anywhere.
+
 The picture is scaled, in proportion, to span the shelf, and stands on the foot of the spines. A
 positive `top_px` is how many rows are trimmed off its top. A negative one means that it stops short
 of the head of the spines.
@@ -79,6 +82,9 @@ Of changes and files:
 - Unless it's told to overwrite, a save takes a lock and reads the saved plan before it changes a file.
   It only goes on if there's no plan, or the one that it expected, or the one that it's saving. That it
   holds the lock to the end, expects the right plan and only overwrites after Ctrl-O is only tested.
+- A save that fails marks the reports as stale, and one that finishes clears the mark. Calling a save
+  off, recording a change, undo and redo leave it as it was. Finding stale reports at the start, showing
+  the mark and asking before quitting are only tested.
 
 ## What's only tested
 

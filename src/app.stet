@@ -19,6 +19,8 @@ pub data App {
   // A save began and didn't get as far as saying that the plan was saved, so plan.json may hold
   // something else by now.
   is_saved_in_doubt: Bool = false,
+  // The reports didn't fit the plan that was opened, or a save failed, and none has finished since.
+  has_stale_reports: Bool = false,
   artwork: Frozen<Artwork>? = none,
   // In an empty lane the row is 0.
   cursor: Place = Place {},
@@ -68,6 +70,7 @@ pub fn App.switch_focus(edit self) {
 // Every change to the plan comes through here, so that it can be undone.
 pub fn App.change_to(edit self, take changed: Plan) {
   claim @plan.value == old changed and @saved == old @saved
+  claim @has_stale_reports == old @has_stale_reports
   claim @past
     == if old changed == old @plan.value { old @past } else { old @past + [(old self).version()] }
   claim if old changed != old @plan.value { @future.is_empty() }
@@ -197,6 +200,7 @@ pub fn App.undo(edit self) {
   }
 
   claim @saved == old @saved and @is_saved_in_doubt == old @is_saved_in_doubt
+  claim @has_stale_reports == old @has_stale_reports
 
   version = @past.pop() else return
   @future.push(@version())
@@ -213,6 +217,7 @@ pub fn App.redo(edit self) {
   }
 
   claim @saved == old @saved and @is_saved_in_doubt == old @is_saved_in_doubt
+  claim @has_stale_reports == old @has_stale_reports
 
   version = @future.pop() else return
   @past.push(@version())

@@ -18,6 +18,26 @@ pub fn read_artwork(folder: Path) -> Artwork? {
   Artwork.from_ppm(bytes)
 }
 
+// Whether either report is there, but can't be read or isn't what saving this plan would write.
+pub fn has_stale_reports(folder: Path, plan: Plan) -> Bool {
+  layout = Layout.of(plan)
+  is_stale("{folder}/contents.txt", () => reports.contents(plan, layout))
+    or is_stale("{folder}/slices.csv", () => reports.slices(plan, layout))
+}
+
+fn is_stale(path: Path, current: fn() -> Text) -> Bool {
+  {
+    if not io.exists(path) { return false }
+
+    // Reading a pipe would hold up the start.
+    if io.stat(path)?.kind != :file { return true }
+    expected = current()
+    io.read(path, max_bytes: expected.size) != expected.bytes
+  } catch io.Error(_) {
+    true
+  }
+}
+
 // Someone else has changed plan.json since this program last read it or saved it.
 pub data ChangedElsewhere {}
 

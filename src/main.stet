@@ -60,6 +60,7 @@ fn main() -> u8 {
 
   var app = App.new(saved)
   app.artwork = artwork.map(colors => Frozen.of(colors))
+  app.has_stale_reports = files.has_stale_reports(folder, app.plan)
 
   // The screen still gets these signals. Once it has closed, one would cut the rescue short.
   ending = sockets.ignore_signals([:int, :term, :hup, :quit], () => {

@@ -81,7 +81,8 @@ pub fn show(edit app: App, folder: Path) {
   if ui.is_pressed(:char('r')) { app.redo() }
   if ui.is_pressed(:char('s')) { _ = save(edit app, folder, :known(app.saved)) }
   if ui.is_pressed(:char('q')) {
-    if app.has_unsaved_changes() { app.dialog = :confirm_quit } else { ui.quit() }
+    needs_saving = app.has_unsaved_changes() or app.has_stale_reports
+    if needs_saving { app.dialog = :confirm_quit } else { ui.quit() }
   }
 
   match app.dialog {
@@ -95,6 +96,11 @@ pub fn show(edit app: App, folder: Path) {
 
 // Returns whether everything was saved. If it wasn't, the screen says why.
 fn save(edit app: App, folder: Path, replacing: files.Replacing) -> Bool {
+  // A save that fails marks the reports, and only one that finishes clears the mark.
+  claim result == (files.save returned _)
+  claim app.has_stale_reports
+    == ((files.save failed io.Error) or (old app.has_stale_reports and not result))
+
   app.dialog = none
   plan = app.plan
   app.is_saved_in_doubt = true
@@ -104,12 +110,16 @@ fn save(edit app: App, folder: Path, replacing: files.Replacing) -> Bool {
   }) catch e {
     match e {
       files.ChangedElsewhere(_) => app.dialog = :confirm_overwrite
-      io.Error(problem) => app.notice = :failed("The save didn't finish: {problem}")
+      io.Error(problem) => {
+        app.has_stale_reports = true
+        app.notice = :failed("The save didn't finish: {problem}")
+      }
     }
 
     return false
   }
 
+  app.has_stale_reports = false
   app.notice = :done("Saved plan.json, contents.txt and slices.csv.")
   true
 }
@@ -188,6 +198,7 @@ fn heading(app: App, layout: Layout) {
   ui.row(gap: 2, () => {
     ui.label(app.plan.title, style: Style { bold: true }, width: :fill)
     if app.has_unsaved_changes() { ui.label("unsaved", style: Style { color: :yellow }) }
+    if app.has_stale_reports { ui.label("stale reports", style: Style { color: :yellow }) }
     ui.label("shelf {wording.mm(layout.shelf.width)}")
     if problems.is_empty() {
       ui.label("✓ no problems", style: Style { color: :green })
