@@ -1,4 +1,5 @@
 // These tests run the real main on a copy of the sample, and read its screen of 80 by 24.
+import csv
 import file_details
 import extra/tui
 import server/scenarios { HostProcess, read_file, write_file }
@@ -166,5 +167,50 @@ test "whichever step of a save fails, the reports are marked until one finishes"
     for (name, text) in reports_of(Plan.from_json(text_of("set/plan.json"))) {
       expect read_file("set/{name}") == text
     }
+  })
+}
+
+fn set_height(height: Int) -> Text { "o\t\t\x15{height}\r" }
+
+fn saved_problems() -> List<Text> {
+  csv.rows(text_of("set/slices.csv"), ',')[1..].map(row => row[11])
+}
+
+test "a picture that's one row short of the head is a problem" with scenarios {
+  in_sample(() => {
+    scenarios.remove_file("set/picture.ppm")
+    program = start()
+    expect heading(press(program, set_height(2086) + "s"))
+      .ends_with("✗ 1 area cut, 1 title too big")
+    expect text_of("set/slices.csv").contains("spine,1,Harbour Lights,480,0,42,160,0,548,0,2086,\r")
+
+    expect heading(press(program, set_height(2085)))
+      .ends_with("✗ 1 area cut, 1 title too big, picture 1 px short")
+    expect press(program, "s").contains("Saved")
+    short = "picture is 1 px short"
+    expect saved_problems() == [
+      short,
+      "",
+      short,
+      "",
+      short,
+      "cuts Whale",
+      short,
+      "",
+      "title is 11.6 mm too wide; {short}",
+    ]
+  })
+}
+
+test "three thin books leave most of their spines bare, until the picture is taller"
+    with scenarios {
+  in_sample(() => {
+    scenarios.remove_file("set/plan.json")
+    scenarios.remove_file("set/picture.ppm")
+    program = start()
+    story = "aTale\t300\r"
+    expect heading(press(program, "t\x15One\r{story}nTwo\r{story}nThree\r{story}"))
+      .ends_with("shelf 71.8 mm  ✗ picture 5872 px short")
+    expect heading(press(program, set_height(8272))).ends_with("✓ no problems")
   })
 }
