@@ -137,6 +137,11 @@ test "each row's problems are the ones that its measurements show" (sketch: Sket
       if row[0] == "spine" and area.top < top { expected.push("head cuts {area.name}") }
     }
 
+    missing_rows = whole_number(row[10]) - plan.picture.height
+    if row[0] == "spine" and missing_rows > 0 {
+      expected.push("picture is {missing_rows} px short")
+    }
+
     expect row[11] == expected.join("; ")
   }
 }

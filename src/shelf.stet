@@ -53,6 +53,11 @@ pub spec fn Shelf.is_trimmed_to(self, height: Mm, picture: Picture) -> Bool {
   rows * @width.units <= height.units * picture.width < (rows + 1) * @width.units
 }
 
+// Whether spines of this height have room for a whole row more than the picture has.
+pub spec fn Shelf.is_bare_at_head(self, height: Mm, picture: Picture) -> Bool {
+  (picture.height + 1) * @width.units <= height.units * picture.width
+}
+
 // Returns the strip that comes next on the shelf. Its right edge is rounded, and not its width, so
 // that the errors can't add up.
 fn Strip.next(self, width: Mm, shelf_width: Mm, picture_width: Count) -> Strip {

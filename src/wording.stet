@@ -52,12 +52,13 @@ pub fn problems(layout: Layout) -> List<Text> {
   found
 }
 
-// The designer is never told that all is well while an area is cut or a title crosses its margins,
-// and is never told of a problem that isn't there.
+// The designer is never told that all is well while an area is cut, a title crosses its margins or
+// the picture stops short of the head, and is never told of a problem that isn't there.
 pub proof fn no_problems_means_ready_to_print(plan: Plan) {
   spec worked_out = Layout.of(plan)
   claim problems(worked_out).is_empty()
     == ((every area in plan.picture.areas { cuts.is_on_one_spine(area, worked_out.shelf) })
+      and not worked_out.shelf.is_bare_at_head(plan.binding.spine_height_mm, plan.picture)
       and every book in worked_out.books {
         titles.are_inside(
           book.title.lines, book.spine, plan.binding.spine_height_mm, plan.lettering,
