@@ -8,8 +8,7 @@
   take up the slack, has no answer once the books are wider than the picture.
 - **What happens to the picture's height?** It stands on the foot of the spines. If it's then too
   tall, its top is trimmed off, and a protected area that this trim reaches is flagged too. If it's too
-  short, the heads of the spines are bare. That shows in the preview and as a negative `top_px`, but
-  the heading can still say "no problems". Should it count as one?
+  short, the heads of the spines are bare.
 - **When does a title fit?** The spec names no typeface. A title runs down the spine, may break
   between words into several lines, and is measured by an average letter width that the designer sets.
   Only a plain space is a place to break, so a Chinese or Japanese title with wide spaces, or none, is
@@ -38,6 +37,8 @@
 6. A title that's said to fit does fit.
 7. What's saved is what the screen showed, and my work is never lost or overwritten unless I say so.
 8. Opening or saving a plan never leaves reports that don't fit it unmarked.
+9. I'm never told "no problems" while an area is cut, a title doesn't fit or the picture stops short of
+   the head.
 
 ## Other rules
 
@@ -48,7 +49,10 @@
 - A gap of no width still cuts an area that crosses it. An area that only touches a gap isn't cut.
 - A title breaks only at plain spaces, and a run of them counts as one. A wide character counts as two
   letters. Titles may overlap protected areas without a flag.
-- Cuts and titles that don't fit are flagged, but never stop a move or a save.
+- A short picture is a problem exactly when `top_px` is negative, so less than a whole row doesn't
+  count. The heading's list then ends with "picture N px short", and every spine's problems in
+  slices.csv with "picture is N px short". The gaps' rows don't mention it.
+- Cuts, titles that don't fit and a short picture are flagged, but never stop a move or a save.
 - A story that's moved sideways keeps its row, or goes to the end of a shorter lane.
 - Only an empty volume can be removed, and never the last one.
 - Areas have to be inside the picture. Changing the picture's size doesn't move or scale them.

@@ -38,7 +38,7 @@ you send them anywhere.
 
 The picture is scaled, in proportion, to span the shelf, and stands on the foot of the spines. A
 positive `top_px` is how many rows are trimmed off its top. A negative one means that it stops short
-of the head of the spines.
+of the head of the spines by that many, which counts as a problem.
 
 ## What's proved
 
@@ -63,8 +63,9 @@ For any plan that the program accepts, whenever the calculation returns:
 
 Of the words that the designer is given:
 
-- The heading's list of problems is empty exactly when every area is whole on one spine and every
-  title fits. Otherwise it has the right count of each.
+- The heading's list of problems is empty exactly when every area is whole on one spine, every title
+  fits and the picture lacks no whole row below the head of the spines. Otherwise it has the right count
+  of cut areas, of titles and of missing rows.
 - An area's "cut at …" names all of its cuts, and a gap's entry in slices.csv names all the areas that
   it cuts. Neither names any other.
 - These proofs stop at the words. Putting them on the screen, or in the right row of slices.csv, is
@@ -91,8 +92,8 @@ Of changes and files:
 - The screen and its preview. The shelf's ✗ marks are compared with a plain model on generated sets,
   and so is what the keys do to the stories and volumes.
 - The text of the saved files, apart from a gap's list of cuts. That includes a spine's problems in
-  slices.csv, such as "head cuts". Each cell, and each entry of the contents, is checked on generated
-  sets.
+  slices.csv, such as "head cuts" or a short picture. Each cell, and each entry of the contents, is
+  checked on generated sets.
 - The count of spare pages, and the wording of how much too big a title is.
 - The forms, and reading the files.
 - Saving through crashes and failing disks, and by two copies at once; the "unsaved" warning; and

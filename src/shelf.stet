@@ -16,6 +16,9 @@ pub data Shelf {
   top_row: Int,
 }
 
+// How many more rows the picture would need, to reach the head of the spines.
+pub fn Shelf.missing_rows(self) -> Int { max(-@top_row, 0) }
+
 // Whether this is the nearest edge between pixels to a point on the shelf.
 spec fn is_nearest(column: Int, point: Int, shelf_width: Int, picture_width: Int) -> Bool {
   -shelf_width < 2 * (column * shelf_width - point * picture_width) <= shelf_width
@@ -56,6 +59,11 @@ pub spec fn Shelf.is_trimmed_to(self, height: Mm, picture: Picture) -> Bool {
 // Whether spines of this height have room for a whole row more than the picture has.
 pub spec fn Shelf.is_bare_at_head(self, height: Mm, picture: Picture) -> Bool {
   (picture.height + 1) * @width.units <= height.units * picture.width
+}
+
+pub proof fn bare_if_rows_are_missing(shelf: Shelf, height: Mm, picture: Picture) {
+  require shelf.is_trimmed_to(height, picture)
+  claim shelf.is_bare_at_head(height, picture) == (shelf.top_row < 0)
 }
 
 // Returns the strip that comes next on the shelf. Its right edge is rounded, and not its width, so

@@ -2,6 +2,7 @@
 import ./cuts { Cuts }
 import ./layout { Layout }
 import ./plan { Mm, Plan }
+import ./shelf
 import ./titles { TitleFit }
 
 pub fn number(length: Mm) -> Text { length.text().without_trailing_zeros() }
@@ -38,10 +39,15 @@ pub fn problems(layout: Layout) -> List<Text> {
   // Each area is counted once, however many times it's cut and whatever cuts it.
   spec cut_areas = layout.cuts.count(cuts => cuts.gaps.size > 0 or cuts.is_trimmed)
   spec big_titles = layout.books.count(book => not book.title.fits())
-  claim result.size == Int(cut_areas > 0) + Int(big_titles > 0)
+  spec top = layout.shelf.top_row
+  claim result.size == Int(cut_areas > 0) + Int(big_titles > 0) + Int(top < 0)
   claim if cut_areas > 0 { result[0] == "{cut_areas.with_noun("area")} cut" }
   claim if big_titles > 0 {
-    result[result.size - 1] == "{big_titles.with_noun("title")} too big"
+    result[Int(cut_areas > 0)] == "{big_titles.with_noun("title")} too big"
+  }
+
+  claim if top < 0 {
+    result[result.size - 1] == "picture " + signed_decimal(-top) + " px short"
   }
 
   var found = List<Text>()
@@ -49,6 +55,8 @@ pub fn problems(layout: Layout) -> List<Text> {
   if cut > 0 { found.push("{cut.with_noun("area", "areas")} cut") }
   misfits = layout.books.count(book => not book.title.fits())
   if misfits > 0 { found.push("{misfits.with_noun("title", "titles")} too big") }
+  missing = layout.shelf.missing_rows()
+  if missing > 0 { found.push("picture {missing} px short") }
   found
 }
 
@@ -64,4 +72,6 @@ pub proof fn no_problems_means_ready_to_print(plan: Plan) {
           book.title.lines, book.spine, plan.binding.spine_height_mm, plan.lettering,
         )
       })
+
+  shelf.bare_if_rows_are_missing(worked_out.shelf, plan.binding.spine_height_mm, plan.picture)
 }
