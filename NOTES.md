@@ -39,6 +39,7 @@
 8. Opening or saving a plan never leaves reports that don't fit it unmarked.
 9. I'm never told "no problems" while an area is cut, a title doesn't fit or the picture stops short of
    the head.
+10. At 80×24, no warning hides or shortens another.
 
 ## Other rules
 
@@ -60,6 +61,8 @@
   nothing overflows, a count of pages or pixels is at most 1,000,000, a length 10 m and a leaf 10 mm.
 - A plan.json with a mistake or an unknown field, or a damaged picture.ppm, stops the program from
   starting, with the reason.
+- The heading shortens the set's title to make room. If that isn't enough, the problems go on a second
+  row.
 - The preview isn't to scale: each gap is one column, and each spine at least four. It only scrolls if
   the books wouldn't all fit at that width. A title that it has no room to draw ends in an ellipsis.
 - On the shelf, no outline hides a cut's mark. A gap that cuts an area above the head of the spines is

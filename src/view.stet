@@ -1,7 +1,7 @@
 // What the screen shows, and what each key does.
 import io
 import extra/term_ui as ui
-import extra/tui { Key, Style }
+import extra/tui { Key, Run, Style }
 import ./app { App, Focus }
 import ./area_list
 import ./files
@@ -22,6 +22,8 @@ table key_hint(focus: Focus) -> Str {
   :stories => "Shift+←↑↓→ move  a add  e edit  Tab areas  v shelf  s save  ? help  q quit"
   :areas   => "↑↓ select  a add  e edit  x remove  Tab stories  s save  ? help  q quit"
 }
+
+const warning = Style { color: :yellow }
 
 const help = """
   ← ↑ ↓ →  h j k l       select a story
@@ -194,17 +196,29 @@ fn overwrite_dialog(edit app: App, folder: Path) {
 
 // The problems are counted here, since the lists below may have scrolled past them.
 fn heading(app: App, layout: Layout) {
+  var details = List<Run>()
+  if app.has_unsaved_changes() { details.push(Run { text: "unsaved", style: warning }) }
+  if app.has_stale_reports { details.push(Run { text: "stale reports", style: warning }) }
+  details.push(Run { text: "shelf {wording.mm(layout.shelf.width)}" })
+
   problems = wording.problems(layout)
-  ui.row(gap: 2, () => {
-    ui.label(app.plan.title, style: Style { bold: true }, width: :fill)
-    if app.has_unsaved_changes() { ui.label("unsaved", style: Style { color: :yellow }) }
-    if app.has_stale_reports { ui.label("stale reports", style: Style { color: :yellow }) }
-    ui.label("shelf {wording.mm(layout.shelf.width)}")
-    if problems.is_empty() {
-      ui.label("✓ no problems", style: Style { color: :green })
-    } else {
-      ui.label("✗ {problems.join(", ")}", style: Style { color: :red, bold: true })
-    }
+  verdict = if problems.is_empty() {
+    Run { text: "✓ no problems", style: Style { color: :green } }
+  } else {
+    Run { text: "✗ {problems.join(", ")}", style: Style { color: :red, bold: true } }
+  }
+
+  // The title gives way first, down to its ellipsis. After that the verdict gets a row of its own.
+  gap = 2
+  needed = 1 + (details + [verdict]).sum(run => gap + tui.display_width(run.text))
+  ui.with_size(height: :fit, (columns, _) => {
+    ui.row(gap: gap, () => {
+      ui.label(app.plan.title, style: Style { bold: true }, width: :fill)
+      for run in details { ui.label(run.text, style: run.style) }
+      if needed <= columns { ui.label(verdict.text, style: verdict.style) }
+    })
+
+    if needed > columns { ui.label(verdict.text, style: verdict.style, align: :right) }
   })
 }
 

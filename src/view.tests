@@ -293,6 +293,46 @@ test "the heading counts problems that are out of sight, however long the set's 
   expect last.text().contains("–31 of 31")
 }
 
+// The shelf's width and the counts of cuts, titles and missing rows run to many digits.
+type Many = Int where 0 <= it <= 120
+data Crowd { areas: Many, volumes: Many, covers: plan.Length, spine_height: plan.Extent }
+
+fn Crowd.plan(self) -> Plan {
+  sea = Area { name: "Sea", left: 0, top: 0, width: 1_000_000, height: 1 }
+  Plan {
+    title: "Tales".repeat(40),
+    binding: plan.Binding { covers_mm: @covers, spine_height_mm: @spine_height },
+    picture: plan.Picture { width: 1_000_000, height: 100, areas: List.filled(@areas, sea) },
+    volumes: List.filled(1 + @volumes, Volume { title: "Thin" }),
+  }
+}
+
+test "at 80 by 24, no warning hides or shortens another" (
+  crowd: Crowd,
+  is_unsaved: Bool,
+  is_stale: Bool,
+  is_shelf_large: Bool,
+) {
+  var screen = Screen(crowd.plan())
+  screen.app.is_saved_in_doubt = is_unsaved
+  screen.app.has_stale_reports = is_stale
+  screen.app.is_shelf_large = is_shelf_large
+  text = screen.press("").text()
+
+  layout = Layout.of(crowd.plan())
+  expect text.contains("unsaved") == is_unsaved and text.contains("stale reports") == is_stale
+  expect text.contains("shelf {wording.mm(layout.shelf.width)}")
+  expect text.contains(wording.problems(layout).join(", ")) and text.contains("q quit")
+}
+
+test "the problems only leave the first row when the title can't give them room" {
+  var screen = Screen(every_kind_of_cut(), (29, 24))
+  expect row_of(screen.press(""), 0) == "… shelf 40 mm ✗ 4 areas cut"
+  screen.session.resize((28, 24))
+  frame = screen.press("")
+  expect row_of(frame, 0) == "Tales shelf 40 mm" and row_of(frame, 1) == "✗ 4 areas cut"
+}
+
 test "the count of areas is whole, or ends in an ellipsis" {
   var plan = three_volumes()
   plan.picture.areas = List.filled(31, plan.picture.areas[0])
