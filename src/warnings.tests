@@ -214,3 +214,32 @@ test "three thin books leave most of their spines bare, until the picture is tal
     expect heading(press(program, set_height(8272))).ends_with("✓ no problems")
   })
 }
+
+test "the screen gives both sizes while the options aren't the picture's shape" with scenarios {
+  in_sample(() => {
+    program = start()
+    for height in [2180, 2220] {
+      expect not press(program, set_height(height)).contains("150×110")
+    }
+
+    for height in [2400, 2179, 2221] {
+      screen = press(program, set_height(height))
+      expect screen.contains("150×110") and screen.contains("3000×{height}")
+    }
+
+    expect not press(program, "uuuuu").contains("150×110")
+    expect press(program, "rrrrr").contains("3000×2221")
+
+    // It isn't a problem, and changes nothing that's saved.
+    screen = press(program, "s")
+    expect screen.contains("Saved") and screen.contains("3000×2221")
+    expect heading(screen).ends_with("✗ 1 area cut, 1 title too big")
+    for (name, text) in reports_of(Plan.from_json(text_of("set/plan.json"))) {
+      expect read_file("set/{name}") == text
+    }
+
+    expect exit_after(program, "q") == 0
+    scenarios.remove_file("set/picture.ppm")
+    expect not press(start(), "").contains("×")
+  })
+}
