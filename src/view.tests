@@ -1,5 +1,6 @@
 // A Session runs the view with no terminal.
 import system { FakeDisk }
+import ./artwork { Artwork }
 import ./plan { Area, Plan, Story, Volume }
 import ./samples { Sketch, every_kind_of_cut, three_volumes }
 
@@ -339,6 +340,32 @@ test "the count of areas is whole, or ends in an ellipsis" {
   var screen = Screen(plan, (each(50..=80), 24))
   row = row_of(screen.press(""), 1)
   expect row.ends_with(" of 31") or row.ends_with("…")
+}
+
+type Side = Int where 1 <= it <= 40
+type Scale = Int where 1 <= it <= 60
+type Slip = Int where -70 <= it <= 70
+
+fn blank_artwork(width: Int, height: Int) -> Frozen<Artwork> {
+  Frozen.of(Artwork.from_ppm("P6 {width} {height} 255 {"...".repeat(width * height)}"))
+}
+
+// The options are a multiple of the artwork's size, give or take about one of the artwork's pixels.
+test "there's a warning exactly when neither way of scaling comes within a pixel" (
+  width: Side,
+  height: Side,
+  scale: Scale,
+  slips: (Slip, Slip),
+) {
+  (wide, high) = (max(width * scale + slips.0, 1), max(height * scale + slips.1, 1))
+  var screen = Screen(Plan { ..Plan.new(), picture: plan.Picture { width: wide, height: high } })
+  screen.app.artwork = blank_artwork(width, height)
+  text = screen.press(each("", "v")).text()
+
+  agrees = (F64(high * width) / F64(wide) - F64(height)).abs() <= 1.0
+    or (F64(wide * height) / F64(high) - F64(width)).abs() <= 1.0
+  expect text.contains("×") == not agrees
+  expect agrees or (text.contains(" {width}×{height}") and text.contains(" {wide}×{high}"))
 }
 
 test "v fills the screen with the shelf, and keeps its marks" {
