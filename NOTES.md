@@ -13,8 +13,6 @@
   between words into several lines, and is measured by an average letter width that the designer sets.
   Only a plain space is a place to break, so a Chinese or Japanese title with wide spaces, or none, is
   one word, and may be called too long when two lines would hold it. Should it break elsewhere?
-- **Should picture.ppm have to match the picture's shape in the options?** It's stretched to that shape
-  without a warning, so a size that was never set, or was mistyped, gives slices for the wrong picture.
 - **Is a save that changes no file a reason for "stale reports"?** One that fails is, even if it never
   got the lock, since it didn't write them. One that's called off at the question about overwriting
   hasn't failed, so it leaves the mark as it was, and the plan counts as unsaved.
@@ -57,6 +55,10 @@
 - A story that's moved sideways keeps its row, or goes to the end of a shorter lane.
 - Only an empty volume can be removed, and never the last one.
 - Areas have to be inside the picture. Changing the picture's size doesn't move or scale them.
+- The screen warns, with both sizes, for as long as picture.ppm and the options disagree in shape. They
+  agree if the options' size, scaled in proportion to picture.ppm's width or to its height, comes within
+  one pixel of its other side, inclusive. The warning isn't one of the heading's problems, changes no
+  saved file and stops nothing. With no picture.ppm there's none.
 - A section has an even number of pages. Lengths are in millimetres, with up to three decimals. So that
   nothing overflows, a count of pages or pixels is at most 1,000,000, a length 10 m and a leaf 10 mm.
 - A plan.json with a mistake or an unknown field, or a damaged picture.ppm, stops the program from

@@ -29,7 +29,7 @@ to volume 5.
 | File | What it has |
 |-|-|
 | plan.json | The stories, the options and the protected areas. Areas are in the picture's pixels, from its top left corner. |
-| picture.ppm | The artwork for the preview, if you supply it, as a binary PPM. A small copy will do, since measurements go by the size in the options. |
+| picture.ppm | The artwork for the preview, if you supply it, as a binary PPM. A small copy will do, since measurements go by the size in the options. The screen warns if the two differ in shape. |
 | contents.txt | Written at each save: every volume's contents pages, with form feeds between them. |
 | slices.csv | Written at each save: every spine and gap, in millimetres and in the picture's pixels, with any problem that it has. |
 
@@ -91,6 +91,7 @@ Of changes and files:
 
 - The screen and its preview. The shelf's ✗ marks are compared with a plain model on generated sets,
   and so is what the keys do to the stories and volumes.
+- The warning about picture.ppm's shape, and that no warning hides another at 80×24.
 - The text of the saved files, apart from a gap's list of cuts. That includes a spine's problems in
   slices.csv, such as "head cuts" or a short picture. Each cell, and each entry of the contents, is
   checked on generated sets.

@@ -5,7 +5,11 @@ import ./plan
 
 pub data Rgb { red: u8, green: u8, blue: u8 }
 
-pub type Artwork { width: plan.Count, height: plan.Count, pixels: List<Rgb> }
+pub type Artwork {
+  pub readonly width: plan.Count,
+  pub readonly height: plan.Count,
+  pixels: List<Rgb>,
+}
 
 pub table Damage | message: LogLine {
   not_ppm        | "it isn't a binary PPM (P6) file"
@@ -56,6 +60,13 @@ fn level(samples: [u8], index: Int, brightest: plan.Count) -> u8 {
   }
 
   u8(min(value, brightest) * 255 / brightest)
+}
+
+// Whether the picture, scaled in proportion to this width or to this height, comes within a pixel
+// of the other side. Each comparison is multiplied out, so that nothing is rounded.
+pub fn Artwork.has_shape_of(self, picture: plan.Picture) -> Bool {
+  difference = (picture.height * @width - picture.width * @height).abs()
+  difference <= picture.width or difference <= picture.height
 }
 
 // `x` and `y` run from 0 to 1, from the top left corner.

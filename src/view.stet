@@ -62,6 +62,7 @@ pub fn show(edit app: App, folder: Path) {
     ui.canvas(height: :weighted(5), (edit frame) => lanes.draw(edit frame, app, layout))
   }
 
+  shape_warning(app)
   match app.notice {
     some(:done(message)) => ui.text(message, style: Style { color: :green })
     some(:failed(message)) => ui.text(message, style: Style { color: :red, bold: true })
@@ -220,6 +221,15 @@ fn heading(app: App, layout: Layout) {
 
     if needed > columns { ui.label(verdict.text, style: verdict.style, align: :right) }
   })
+}
+
+fn shape_warning(app: App) {
+  picture = app.plan.picture
+  if app.artwork is some(found) and not found.has_shape_of(picture) {
+    sizes =
+      "picture.ppm is {found.width}×{found.height}, options say {picture.width}×{picture.height}"
+    ui.text("The shapes differ: {sizes}.", style: warning)
+  }
 }
 
 // A lane or the list of areas may have had to shorten these.

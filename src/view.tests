@@ -313,17 +313,33 @@ test "at 80 by 24, no warning hides or shortens another" (
   is_unsaved: Bool,
   is_stale: Bool,
   is_shelf_large: Bool,
+  is_misshapen: Bool,
 ) {
   var screen = Screen(crowd.plan())
   screen.app.is_saved_in_doubt = is_unsaved
   screen.app.has_stale_reports = is_stale
   screen.app.is_shelf_large = is_shelf_large
+  if is_misshapen { screen.app.artwork = blank_artwork(150, 110) }
   text = screen.press("").text()
 
   layout = Layout.of(crowd.plan())
   expect text.contains("unsaved") == is_unsaved and text.contains("stale reports") == is_stale
   expect text.contains("shelf {wording.mm(layout.shelf.width)}")
   expect text.contains(wording.problems(layout).join(", ")) and text.contains("q quit")
+  expect text.contains("picture.ppm is 150×110, options say 1000000×100.") == is_misshapen
+}
+
+test "no dialog, and no notice however long, hides the heading or the warning about the shape" {
+  var plan = three_volumes()
+  plan.volumes[0].stories[0].title = "Ash ".repeat(1000)
+  var screen = Screen(plan)
+  screen.app.has_stale_reports = true
+  screen.app.artwork = blank_artwork(150, 110)
+  keys = each("x", "?", "q", "o\tx\r")
+  text = screen.press(keys).text()
+  expect text.contains("stale reports")
+  expect text.contains(if keys == "x" { "✗ picture 416 px short" } else { "✓ no problems" })
+  expect text.contains("The shapes differ: picture.ppm is 150×110, options say 4000×10000.")
 }
 
 test "the problems only leave the first row when the title can't give them room" {
