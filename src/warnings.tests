@@ -243,3 +243,45 @@ test "the screen gives both sizes while the options aren't the picture's shape" 
     expect not press(start(), "").contains("×")
   })
 }
+
+test "work that was rescued when the terminal closed is named at the next start" with scenarios {
+  in_sample(() => {
+    program = start()
+    _ = press(program, "L")
+    program.signal(:hup)
+    expect program.wait_for_exit(10s) is not none
+    expect press(start(), "")
+      .contains("Found a rescued plan. To use unsaved-1.json, rename it to plan.json.")
+  })
+}
+
+test "the first key clears the notice and does its job, and rescued files stay" with scenarios {
+  in_sample(() => {
+    write_file("set/unsaved-2.json", "two")
+    write_file("set/unsaved-10.json", "ten")
+    program = start()
+    expect press(program, "").contains("Found 2 rescued plans. To use unsaved-10.json, rename it")
+    screen = press(program, "j")
+    expect not screen.contains("unsaved") and screen.contains("Low Water: volume 1")
+
+    expect exit_after(program, "sq") == 0
+    expect read_file("set/unsaved-2.json") == "two" and read_file("set/unsaved-10.json") == "ten"
+  })
+}
+
+test "every warning can be read in full, all at once" with scenarios {
+  in_sample(() => {
+    expect exit_after(start(), "sq") == 0
+    write_file("set/plan.json", text_of("set/plan.json").replace("2200", "2085"))
+    write_file("set/unsaved-1.json", "")
+    screen = press(start(), "")
+    for warning in [
+      "stale reports",
+      "✗ 1 area cut, 1 title too big, picture 1 px short",
+      "The shapes differ: picture.ppm is 150×110, options say 3000×2085.",
+      "Found a rescued plan. To use unsaved-1.json, rename it to plan.json.",
+    ] {
+      expect screen.contains(warning)
+    }
+  })
+}
