@@ -285,3 +285,39 @@ test "every warning can be read in full, all at once" with scenarios {
     }
   })
 }
+
+type Numbers = List<u64> where it.size <= 6
+
+const other_names: List<Text> = [
+  "unsaved-.json", "unsaved-9x.json", "unsaved--9.json", "unsaved-+9.json", "unsaved-9.json.bak",
+  "unsaved-9", "my-unsaved-9.json", "9.json",
+]
+
+test "the notice names the rescued file with the highest number, and counts them all" (
+  drawn: Numbers,
+  is_padded: Bool,
+  is_new: Bool,
+) with scenarios {
+  in_sample(() => {
+    if is_new { scenarios.remove_file("set/plan.json") }
+    numbers = Set.of(drawn).keys().sorted()
+
+    // Zeros in front make the lowest number's name the longest.
+    names = List.filled_by(numbers.size, i => {
+      "unsaved-{if is_padded and i == 0 { "0".repeat(30) } else { "" }}{numbers[i]}.json"
+    })
+
+    for name in names + other_names { write_file("set/{name}", name) }
+    program = start()
+    screen = press(program, "").words().list().join(" ")
+    if names.last() is some(highest) {
+      count = if names.size == 1 { "a rescued plan" } else { "{names.size} rescued plans" }
+      expect screen.contains("Found {count}. To use {highest}, rename it to plan.json.")
+    } else {
+      expect not screen.contains("rescued")
+    }
+
+    expect not press(program, "l").contains("rescued") and exit_after(program, "sq") == 0
+    for name in names + other_names { expect read_file("set/{name}") == name }
+  })
+}
