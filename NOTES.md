@@ -19,8 +19,10 @@
 - **Should a report keep its permissions, or stay a link?** A save removes contents.txt and slices.csv
   first, so that a crash can't leave them out of date. They come back as ordinary new files, and a file
   that one linked to keeps its old figures. Writing over them would keep both, but not that guarantee.
-- **Should the program offer rescued work when it starts?** It names unsaved-N.json only as it ends,
-  which nobody sees if the terminal was closed. What's typed in an open form isn't rescued at all.
+- **Should the program rescue an open form?** What's typed in one isn't rescued at all.
+- **Should the highest unsaved-N.json always be the newest?** A rescue takes the lowest free number. So
+  if unsaved-1.json is renamed while unsaved-2.json stays, the next rescue is number 1, and the notice
+  names the older file.
 - **Should a save recognise its own failed attempt?** If one fails after replacing plan.json, the next
   save of a different plan says that "someone else" changed it. Nothing is lost by asking.
 
@@ -71,6 +73,10 @@
   marked at its top.
 - `q` asks about unsaved changes. Ctrl-C or a signal keeps them in a new unsaved-N.json, or prints them
   if that fails. Another Ctrl-C or signal doesn't cut that short, but a signal only allows five seconds.
+- If the folder has any unsaved-N.json, the program starts with a notice that names the one with the
+  highest N, counts them if there are several, and says to rename it to plan.json. N is any run of
+  digits. The first key clears the notice and does its usual job. Those files are never changed or
+  removed. If the folder can't be listed, the program still starts, and the notice says so.
 - If a save fails or is called off before the plan is safe, the plan counts as unsaved until the next
   one, even after undo, since plan.json may have changed.
 - A save asks before it overwrites a plan.json that someone else has changed. Only Ctrl-O says yes, so

@@ -32,6 +32,7 @@ to volume 5.
 | picture.ppm | The artwork for the preview, if you supply it, as a binary PPM. A small copy will do, since measurements go by the size in the options. The screen warns if the two differ in shape. |
 | contents.txt | Written at each save: every volume's contents pages, with form feeds between them. |
 | slices.csv | Written at each save: every spine and gap, in millimetres and in the picture's pixels, with any problem that it has. |
+| unsaved-N.json | Work that was rescued when the program was interrupted. Each start points it out, until you rename it to plan.json to use it, or remove it. |
 
 If the heading says "stale reports", contents.txt and slices.csv may not fit the plan, so save before
 you send them anywhere.
@@ -99,6 +100,7 @@ Of changes and files:
 - The forms, and reading the files.
 - Saving through crashes and failing disks, and by two copies at once; the "unsaved" warning; and
   keeping unsaved work after Ctrl-C or a signal, however many follow.
+- Finding rescued work at the start, and the notice about it.
 
 ## What's checked as it runs
 

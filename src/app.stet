@@ -9,7 +9,7 @@ data Version { plan: Frozen<Plan>, cursor: Place, area: Size }
 pub type Focus = stories | areas
 
 pub type Dialog = help | confirm_quit | confirm_overwrite | form(Form)
-pub type Notice = done(Text) | failed(Text)
+pub type Notice = done(Text) | warning(Text) | failed(Text)
 
 pub data App {
   // The state is copied at every key, so what's large is shared.

@@ -108,3 +108,23 @@ pub fn rescue(folder: Path, plan: Plan) -> Path {
     return path
   }
 }
+
+// Returns the names of the form unsaved-N.json, from the lowest N to the highest.
+pub fn rescued_names(folder: Path) -> List<Text> {
+  names = io.list_names(folder) catch io.Error { reason: :missing, .. } { return [] }
+  numbered = names.filter_map(name => {
+    number = try rescue_number(name)
+
+    // This sorts as N does, even if that's too large for an Int.
+    (number.size, Text(number), name)
+  })
+
+  numbered.sorted().map(((_, _, name)) => name)
+}
+
+// Returns the digits of N in unsaved-N.json, less any zeros in front, or none for any other name.
+fn rescue_number(name: Str) -> Str? {
+  digits = try (try name.strip_prefix("unsaved-")).strip_suffix(".json")
+  if digits.is_empty() or not digits.bytes.all(byte => byte.is_digit()) { return none }
+  digits[digits.bytes.skip(0, "0")..]
+}

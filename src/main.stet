@@ -7,7 +7,7 @@ import screen_io { ScreenIo }
 import sockets
 import terminal
 import extra/term_ui as ui
-import ./app { App }
+import ./app { App, Notice }
 import ./files
 import ./plan { Plan }
 import ./view
@@ -47,6 +47,15 @@ fn keep_unsaved(plan: Plan, folder: Path) {
   Log.line("spines: your unsaved plan is in {path}. To use it, rename it to plan.json.")
 }
 
+// The designer won't have seen the message about a rescue if the terminal was closed.
+fn rescue_notice(folder: Path) -> Notice? {
+  names = files.rescued_names(folder) catch e { return :failed("Can't look for rescued work: {e}") }
+
+  highest = try names.last()
+  count = if names.size == 1 { "a rescued plan" } else { "{names.size} rescued plans" }
+  :warning("Found {count}. To use {highest}, rename it to plan.json.")
+}
+
 fn main() -> u8 {
   options = cli.read<Options>("spines") catch e { return cli.report(e) }
   folder = options.folder.path()
@@ -61,6 +70,7 @@ fn main() -> u8 {
   var app = App.new(saved)
   app.artwork = artwork.map(colors => Frozen.of(colors))
   app.has_stale_reports = files.has_stale_reports(folder, app.plan)
+  app.notice = rescue_notice(folder)
 
   // The screen still gets these signals. Once it has closed, one would cut the rescue short.
   ending = sockets.ignore_signals([:int, :term, :hup, :quit], () => {

@@ -107,3 +107,17 @@ test "a plan that can't be read is never taken for a new set" {
   Stdin.after(1s, "q")
   expect main() == 1 and Log.lines.any(line => line.contains("can't read plan.json"))
 }
+
+test "a folder that isn't there yet has no warning" {
+  run_as_written()
+  Stdin.after(1s, "q")
+  expect main() == 0 and not Stdout.out.contains("rescued") and not Stdout.out.contains("stale")
+}
+
+test "a folder that can't be listed still opens, and the notice says so" {
+  run_as_written()
+  Fs.files["set/plan.json"] = three_volumes().to_json().into_bytes()
+  Fs.list.answer_next(:failed(:denied))
+  Stdin.after(1s, "q")
+  expect main() == 0 and Stdout.out.contains("Can't look for rescued work")
+}

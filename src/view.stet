@@ -65,6 +65,7 @@ pub fn show(edit app: App, folder: Path) {
   shape_warning(app)
   match app.notice {
     some(:done(message)) => ui.text(message, style: Style { color: :green })
+    some(:warning(message)) => ui.text(message, style: warning)
     some(:failed(message)) => ui.text(message, style: Style { color: :red, bold: true })
     none => ui.label(selection_details(app, layout))
   }
