@@ -2,29 +2,12 @@
 
 ## Open questions about the spec
 
-- **What gives when the spines don't add up to the picture's width?** Moving a story can add or save
-  a section, so the shelf's width changes. The gaps stay as the designer set them, and the picture is
-  scaled, in proportion, to span the shelf. The other reading, a picture of a fixed size and gaps that
-  take up the slack, has no answer once the books are wider than the picture.
-- **What happens to the picture's height?** It stands on the foot of the spines. If it's then too
-  tall, its top is trimmed off, and a protected area that this trim reaches is flagged too. If it's too
-  short, the heads of the spines are bare.
-- **When does a title fit?** The spec names no typeface. A title runs down the spine, may break
-  between words into several lines, and is measured by an average letter width that the designer sets.
-  Only a plain space is a place to break, so a Chinese or Japanese title with wide spaces, or none, is
-  one word, and may be called too long when two lines would hold it. Should it break elsewhere?
 - **Is a save that changes no file a reason for "stale reports"?** One that fails is, even if it never
   got the lock, since it didn't write them. One that's called off at the question about overwriting
   hasn't failed, so it leaves the mark as it was, and the plan counts as unsaved.
-- **Should a report keep its permissions, or stay a link?** A save removes contents.txt and slices.csv
-  first, so that a crash can't leave them out of date. They come back as ordinary new files, and a file
-  that one linked to keeps its old figures. Writing over them would keep both, but not that guarantee.
-- **Should the program rescue an open form?** What's typed in one isn't rescued at all.
 - **Should the highest unsaved-N.json always be the newest?** A rescue takes the lowest free number. So
   if unsaved-1.json is renamed while unsaved-2.json stays, the next rescue is number 1, and the notice
   names the older file.
-- **Should a save recognise its own failed attempt?** If one fails after replacing plan.json, the next
-  save of a different plan says that "someone else" changed it. Nothing is lost by asking.
 
 ## Rules that must always hold
 
@@ -47,9 +30,13 @@
 - A volume is its front pages, its contents, its stories and then blank pages. The contents start on a
   right-hand page, and take as many pages as their entries need. An empty volume still has one.
 - A spine's width includes both covers. There are gaps only between books, all of one size.
+- The gaps stay as they were set, and the picture is scaled, in proportion, to span the shelf. It stands
+  on the foot of the spines. If it's too tall its top is trimmed off, and a protected area that the trim
+  reaches is flagged.
 - A gap of no width still cuts an area that crosses it. An area that only touches a gap isn't cut.
-- A title breaks only at plain spaces, and a run of them counts as one. A wide character counts as two
-  letters. Titles may overlap protected areas without a flag.
+- A title runs down the spine, and is measured by an average letter width that the designer sets. A wide
+  character counts as two letters. It breaks only at plain spaces, and a run of them counts as one.
+  Titles may overlap protected areas without a flag.
 - A short picture is a problem exactly when `top_px` is negative, so less than a whole row doesn't
   count. The heading's list then ends with "picture N px short", and every spine's problems in
   slices.csv with "picture is N px short". The gaps' rows don't mention it.
@@ -73,6 +60,7 @@
   marked at its top.
 - `q` asks about unsaved changes. Ctrl-C or a signal keeps them in a new unsaved-N.json, or prints them
   if that fails. Another Ctrl-C or signal doesn't cut that short, but a signal only allows five seconds.
+  Text in an open form isn't rescued.
 - If the folder has any unsaved-N.json, the program starts with a notice that names the one with the
   highest N, counts them if there are several, and says to rename it to plan.json. N is any run of
   digits. The first key clears the notice and does its usual job. Those files are never changed or
@@ -80,11 +68,12 @@
 - If a save fails or is called off before the plan is safe, the plan counts as unsaved until the next
   one, even after undo, since plan.json may have changed.
 - A save asks before it overwrites a plan.json that someone else has changed. Only Ctrl-O says yes, so
-  that keys that were typed ahead can't.
-- A save replaces contents.txt and slices.csv without asking. One that fails may leave those two
-  missing, but never out of date.
+  that keys that were typed ahead can't. A save needn't recognise its own failed attempt, and may ask about
+  that too.
+- A save replaces contents.txt and slices.csv with ordinary new files, without asking, even if they were
+  links. One that fails may leave those two missing, but never leaves old ones beside a new plan.
 - The heading says "stale reports" if, at the start, either report exists but is unreadable or isn't
-  what saving the opened plan would write, and after a save that fails. A broken link, or anything else
-  that isn't a file, is unreadable. A report that's just absent at the start gets no mark.
+  what saving the opened plan would write, and after a save that fails. A folder, a pipe, or a link that's
+  broken or leads out of the set's folder is unreadable. A report that's just absent gets no mark.
 - Only a save that finishes clears that mark. While it shows, `q` asks as it does about unsaved
   changes. Stale reports never stop the program from starting, and aren't work for Ctrl-C to rescue.

@@ -24,6 +24,9 @@ to volume 5.
 | `u` `r` | Undo, redo |
 | `s` `q` `?` | Save, quit, help |
 
+A spine's title only breaks at a plain space. In a Chinese or Japanese title, type one wherever it may
+break, since a wide space won't do.
+
 ## A set's folder
 
 | File | What it has |
@@ -33,6 +36,9 @@ to volume 5.
 | contents.txt | Written at each save: every volume's contents pages, with form feeds between them. |
 | slices.csv | Written at each save: every spine and gap, in millimetres and in the picture's pixels, with any problem that it has. |
 | unsaved-N.json | Work that was rescued when the program was interrupted. Each start points it out, until you rename it to plan.json to use it, or remove it. |
+
+A save replaces contents.txt and slices.csv with ordinary new files, even if they were links. They
+don't keep their permissions, and a file that one of them linked to keeps its old figures.
 
 If the heading says "stale reports", contents.txt and slices.csv may not fit the plan, so save before
 you send them anywhere.

@@ -1,3 +1,4 @@
+import file_details
 import sim
 import system { FakeDisk }
 import tasks
@@ -35,6 +36,15 @@ test "no crash or failure loses the plan, or leaves reports that don't fit it" {
   Disk.restart(Sim.below(9))
   expect holds(after) or (holds(before) and not is_saved)
   expect not is_saved or (Fs.files.has("set/slices.csv") and Fs.files.has("set/contents.txt"))
+}
+
+test "a save replaces a report that's a link, and leaves what it led to" {
+  path: Path = "set/{each("contents.txt", "slices.csv")}"
+  Fs.files["set/linked"] = copy "old figures".bytes
+  file_details.make_symlink("linked", path)
+  save("set", three_volumes(), :known(none), () => {})
+  expect io.list("set").all(entry => entry.stat.kind is :file) and holds(three_volumes())
+  expect Fs.files["set/linked"] == "old figures"
 }
 
 test "of two copies that save at once, one is told of the other" {
