@@ -76,6 +76,11 @@ fn a_huge_set_is_rearranged() {
 
   play([("", "500 areas cut"), ("LLL", "Tale 0: volume 4"), ("s", "Saved")])
   check_slices(7, "spine,4,Tales,201000016,")
+
+  // The q that ends each play would ask, and not quit, if the reports were marked as stale.
+  play([("", "500 areas cut")])
+  io.save("set/slices.csv", io.read_text("set/slices.csv").replace("201000016", "201000000"))
+  play([("", "stale reports"), ("s", "Saved")])
 }
 
 fn main() {
