@@ -41,8 +41,10 @@ fn break_into_lines(title: Str, room: Mm, lettering: Lettering) -> List<Text> {
   spec var done = 0
   var lines = List<Text>()
   for word in title.words() {
-    // The lines spell the words that are done, and the rest are still to come.
+    // The first `done` words have been placed, and the rest are still to come.
     invariant 0 <= done <= words.size and _rest.remaining() == words[done..]
+
+    // The lines spell the words that have been placed.
     invariant lines.is_empty() == (done == 0) and lines.join(" ") == words[..done].join(" ")
 
     spec done += 1
