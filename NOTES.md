@@ -2,12 +2,8 @@
 
 ## Open questions about the spec
 
-- **Is a save that changes no file a reason for "stale reports"?** One that fails is, even if it never
-  got the lock, since it didn't write them. One that's called off at the question about overwriting
-  hasn't failed, so it leaves the mark as it was, and the plan counts as unsaved.
-- **Should the highest unsaved-N.json always be the newest?** A rescue takes the lowest free number. So
-  if unsaved-1.json is renamed while unsaved-2.json stays, the next rescue is number 1, and the notice
-  names the older file.
+- **Should Esc during a search show what it has found?** It does: the search stops as if its time were
+  up, and a second Esc closes the proposal.
 
 ## Rules that must always hold
 
@@ -20,9 +16,12 @@
 6. A title that's said to fit does fit.
 7. What's saved is what the screen showed, and my work is never lost or overwritten unless I say so.
 8. Opening or saving a plan never leaves reports that don't fit it unmarked.
-9. I'm never told "no problems" while an area is cut, a title doesn't fit or the picture stops short of
-   the head.
+9. I'm never told "no problems" while an area is cut, a title doesn't fit, a book is outside my limits
+   or the picture stops short of the head.
 10. At 80×24, no warning hides or shortens another.
+11. Applying a proposal leaves no problems, makes just the moves that it listed, and never moves a pinned
+    story to another volume.
+12. I'm told that none exists only when that's true, and a proposal that isn't marked is the best.
 
 ## Other rules
 
@@ -40,8 +39,24 @@
 - A short picture is a problem exactly when `top_px` is negative, so less than a whole row doesn't
   count. The heading's list then ends with "picture N px short", and every spine's problems in
   slices.csv with "picture is N px short". The gaps' rows don't mention it.
-- Cuts, titles that don't fit and a short picture are flagged, but never stop a move or a save.
-- A story that's moved sideways keeps its row, or goes to the end of a shorter lane.
+- The page limits are each from 1 to 1,000,000, or blank for none, and a fewest above the most is
+  refused. They're inclusive, and apply to a volume's whole page count, even an empty one's.
+- A book outside them has "N pages too few" or "too many" in its lane, and in slices.csv, last but for a
+  short picture. The heading counts the thin books and then the thick ones, after the titles.
+- Cuts, titles that don't fit, books outside the limits and a short picture are flagged, but never stop
+  a move or a save.
+- A story that's moved sideways keeps its row, or goes to the end of a shorter lane. A pinned one stays
+  where it is, and the screen says why. It can still go up or down, be edited or be removed.
+- Pins and limits are saved and can be undone. An older plan has neither, and its reports aren't stale.
+- A search only sends unpinned stories to other volumes, and never empties a volume that had stories.
+  They go to the end, in their former order along the shelf, and the rest keep their order.
+- The best arrangement moves the fewest stories, then has the least difference in pages between the
+  thickest and thinnest books, then moves the fewest pages, by the stories' own lengths. For one plan,
+  a tie always falls the same way.
+- A search stops at Esc, or within ten seconds. Unfinished, it proposes its best, marked "may not be the
+  best", or says "none found in time". Until then only Esc, Ctrl-C and signals do anything, so an Enter
+  that was typed ahead applies nothing.
+- Applying a proposal is one step for undo, and the same story stays selected, even if it moved.
 - Only an empty volume can be removed, and never the last one.
 - Areas have to be inside the picture. Changing the picture's size doesn't move or scale them.
 - The screen warns, with both sizes, for as long as picture.ppm and the options disagree in shape. They
@@ -53,7 +68,7 @@
 - A plan.json with a mistake or an unknown field, or a damaged picture.ppm, stops the program from
   starting, with the reason.
 - The heading shortens the set's title to make room. If that isn't enough, the problems go on a second
-  row.
+  row, and on more if they need them.
 - The preview isn't to scale: each gap is one column, and each spine at least four. It only scrolls if
   the books wouldn't all fit at that width. A title that it has no room to draw ends in an ellipsis.
 - On the shelf, no outline hides a cut's mark. A gap that cuts an area above the head of the spines is
@@ -61,6 +76,8 @@
 - `q` asks about unsaved changes. Ctrl-C or a signal keeps them in a new unsaved-N.json, or prints them
   if that fails. Another Ctrl-C or signal doesn't cut that short, but a signal only allows five seconds.
   Text in an open form isn't rescued.
+- A rescue takes the number after the highest that's there. If the folder can't be listed, or that name
+  would be too long for a file, it takes the lowest that's free.
 - If the folder has any unsaved-N.json, the program starts with a notice that names the one with the
   highest N, counts them if there are several, and says to rename it to plan.json. N is any run of
   digits. The first key clears the notice and does its usual job. Those files are never changed or
@@ -75,5 +92,7 @@
 - The heading says "stale reports" if, at the start, either report exists but is unreadable or isn't
   what saving the opened plan would write, and after a save that fails. A folder, a pipe, or a link that's
   broken or leads out of the set's folder is unreadable. A report that's just absent gets no mark.
+- A save that fails sets that mark even if it changed no file. One that's called off at the question
+  about overwriting hasn't failed, and leaves the mark as it was.
 - Only a save that finishes clears that mark. While it shows, `q` asks as it does about unsaved
   changes. Stale reports never stop the program from starting, and aren't work for Ctrl-C to rescue.
