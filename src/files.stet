@@ -92,21 +92,40 @@ fn has_other_work(folder: Path, plan: Plan, known: Frozen<Plan>?) -> Bool {
   found is some(other) and other != plan and not (known is some(ours) and ours.value == other)
 }
 
-// Keeps unsaved work in a new file beside the plan, and returns its path.
+// Keeps unsaved work in a new file beside the plan, and returns its path. Its number is the one
+// after the highest that's there, so that the highest is the newest.
 pub fn rescue(folder: Path, plan: Plan) -> Path {
-  claim never uses files except [io.make_folders, io.save_new]
+  claim never uses files except [files.read, io.make_folders, io.save_new]
   claim if succeeds {
     last io.save_new(_, bytes, _) returned _ and bytes == plan.to_json().bytes
   }
 
   io.make_folders(folder)
-  var number = 0
+
+  // The work matters more than its number. So if the folder can't be listed, or the next name is
+  // too long for a file, it takes the lowest that's free.
+  names = rescued_names(folder) catch io.Error(_) { List<Text>() }
+  highest = rescue_number(names.last() else "") else return rescue_after("", folder, plan)
+  rescue_after(highest, folder, plan) catch io.Error { reason: :invalid, .. } {
+    rescue_after("", folder, plan)
+  }
+}
+
+// Saves the plan under the first free number after the one that has these digits.
+fn rescue_after(digits: Str, folder: Path, plan: Plan) -> Path {
+  var number = Text(digits)
   loop {
-    number += 1
+    number = next_number(number)
     path: Path = "{folder}/unsaved-{number}.json"
     io.save_new(path, plan.to_json()) catch io.Error { reason: :exists, .. } { continue }
     return path
   }
+}
+
+// Adds one to a number that may be too large for an Int. With no digits, it's 0.
+fn next_number(digits: Str) -> Text {
+  at = digits.bytes.find_last_where(digit => digit != '9') else return "1{"0".repeat(digits.size)}"
+  "{digits[..at]}{Char(digits[at] + 1)}{"0".repeat(digits.size - at - 1)}"
 }
 
 // Returns the names of the form unsaved-N.json, from the lowest N to the highest.

@@ -255,6 +255,15 @@ test "work that was rescued when the terminal closed is named at the next start"
   })
 }
 
+test "the next start names the newest work, though a lower number was free" with scenarios {
+  in_sample(() => {
+    write_file("set/unsaved-2.json", "two")
+    expect exit_after(start(), "L" + ctrl_c) == 130
+    expect Plan.from_json(text_of("set/unsaved-3.json")).volumes[1].stories.size == 7
+    expect press(start(), "").contains("Found 2 rescued plans. To use unsaved-3.json, rename it")
+  })
+}
+
 test "the first key clears the notice and does its job, and rescued files stay" with scenarios {
   in_sample(() => {
     write_file("set/unsaved-2.json", "two")
