@@ -36,6 +36,8 @@ pub table Field  | label: Str {
   letter_width   | "Title letter width (mm)"
   side_margin    | "Title side margin (mm)"
   end_margin     | "Title end margin (mm)"
+  fewest_pages   | "Fewest pages in a book"
+  most_pages     | "Most pages in a book"
 }
 
 pub data Entry { field: Field, text: Text = "" }
@@ -90,7 +92,13 @@ fn option_entries(current: Plan) -> List<Entry> {
     entry(:letter_width, wording.number(lettering.letter_width_mm)),
     entry(:side_margin, wording.number(lettering.side_margin_mm)),
     entry(:end_margin, wording.number(lettering.end_margin_mm)),
+    limit_entry(:fewest_pages, binding.fewest_pages),
+    limit_entry(:most_pages, binding.most_pages),
   ]
+}
+
+fn limit_entry(field: Field, limit: Count?) -> Entry {
+  if limit is some(pages) { entry(field, "{pages}") } else { Entry { field } }
 }
 
 // Returns the plan as the form would leave it, or fails with the first mistake.
@@ -107,6 +115,7 @@ pub fn Form.applied_to(self, take plan: Plan) -> Plan {
       plan.picture = @picture(plan.picture.areas)
       plan.binding = @binding()
       plan.lettering = @lettering()
+      plan.binding = @with_limits(plan.binding)
     }
   }
 
@@ -168,6 +177,15 @@ fn Form.lettering(self) -> Lettering {
   }
 }
 
+fn Form.with_limits(self, binding: Binding) -> Binding {
+  (fewest_pages, most_pages) = (@limit(:fewest_pages), @limit(:most_pages))
+  if not plan.are_in_order(fewest_pages, most_pages) {
+    fail must_be(:fewest_pages, "no more than the most")
+  }
+
+  Binding { ..binding, fewest_pages, most_pages }
+}
+
 fn Form.typed(self, field: Field) -> Str {
   found = @entries.first_where(each => each.field == field) else panic("the form has no {field}")
   unicode.trim(found.text)
@@ -185,6 +203,10 @@ fn Form.count(self, field: Field) -> Count { @whole_number(field, 1, 1_000_000) 
 fn Form.offset(self, field: Field) -> Offset { @whole_number(field, 0, 1_000_000) }
 fn Form.length(self, field: Field) -> plan.Length { @millimetres(field, 0, 10_000) }
 fn Form.extent(self, field: Field) -> plan.Extent { @millimetres(field, 0.001, 10_000) }
+
+fn Form.limit(self, field: Field) -> Count? {
+  if @typed(field).is_empty() { none } else { @count(field) }
+}
 
 fn Form.whole_number(self, field: Field, low: Int, high: Int) -> Int {
   if @typed(field).to_int() is some(number) and low <= number <= high { return number }

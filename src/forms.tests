@@ -39,6 +39,13 @@ test "an option that can't be printed is refused, and never rounded" {
     == "One leaf (mm) must be from 0.001 to 10, with up to 3 decimals."
 }
 
+test "a page limit is blank, or from 1 to a million" {
+  field = each(Field.fewest_pages, :most_pages)
+  expect complaint(:options, field, each("", " ", "1", "1000000")) == "accepted"
+  expect complaint(:options, field, each("0", "1000001", "1.5", "none"))
+    == "{field.label} must be a whole number from 1 to 1000000."
+}
+
 test "no number in any field makes a form panic" {
   text =
     each("-1", "0", "0.001", "10", "11", "10000", "10001", "1000000", "1000001", "9".repeat(30))

@@ -46,7 +46,19 @@ fn draw_lane(edit frame: Frame, app: App, layout: Layout, index: Size) {
   verdict = Style { color: if fits { :green } else { :red } }
   put_line(edit frame, 4, "{wording.mark(fits)} {wording.title_fit(book.title)}", "", verdict)
 
-  top = 5
+  var top = 5
+  if book.excess != 0 {
+    // A long count takes a second row, and isn't shortened.
+    warning = tui.Run { text: wording.excess_pages(book.excess) }
+    for row in tui.wrap([warning], max(frame.columns - 2, 1)) {
+      put_line(edit frame, top, row.map(run => run.text).join("").trim_end(), "", Style {
+        color: :red,
+      })
+
+      top += 1
+    }
+  }
+
   if volume.stories.is_empty() {
     return put_line(edit frame, top, "no stories", "", Style { dim: true, reverse: has_focus })
   }

@@ -5,7 +5,13 @@ import ./plan { Mm, Plan }
 import ./shelf { Shelf }
 import ./titles { TitleFit }
 
-pub data Book { pages: Pagination, spine: Mm, title: TitleFit }
+pub data Book {
+  pages: Pagination,
+  // The pages that it has above the limits. It's negative if it has too few.
+  excess: Int,
+  spine: Mm,
+  title: TitleFit,
+}
 
 // There's a book, and a slice of the shelf, for each of the plan's volumes, and cuts for each of
 // its areas.
@@ -19,6 +25,8 @@ pub fn Layout.of(plan: Plan) -> Layout {
       and book.spine.units * 2
         == book.pages.total * plan.binding.leaf_mm.units + 2 * plan.binding.covers_mm.units
   }
+
+  claim every book in result.books { book.excess == pages.excess(book.pages.total, plan.binding) }
 
   claim every i, book in result.books {
     book.title.judges(
@@ -44,7 +52,7 @@ pub fn Layout.of(plan: Plan) -> Layout {
     pagination = pages.paginate(volume.stories, plan.binding)
     spine = pages.spine_width(pagination.total, plan.binding)
     title = TitleFit.of(volume.title, spine, plan.binding.spine_height_mm, plan.lettering)
-    Book { pages: pagination, spine, title }
+    Book { pages: pagination, excess: pages.excess(pagination.total, plan.binding), spine, title }
   })
 
   spines = books.map(book => book.spine)

@@ -75,6 +75,25 @@ pub fn paginate(stories: [Story], binding: Binding) -> Pagination {
 // The blank pages at the back, which a longer story could use without making the book thicker.
 pub fn Pagination.spare(self) -> Int { @total - (@stories.last() else @contents).last }
 
+pub spec fn is_within_limits(pages: Int, binding: Binding) -> Bool {
+  (if binding.fewest_pages is some(fewest) { fewest <= pages })
+    and (if binding.most_pages is some(most) { pages <= most })
+}
+
+// How many pages a book has above the most that it may. It's negative if the book has too few.
+pub fn excess(pages: Int, binding: Binding) -> Int {
+  claim (result == 0) == is_within_limits(pages, binding)
+  claim if result < 0 {
+    binding.fewest_pages is some(fewest) and pages - result == fewest
+  }
+
+  claim if result > 0 { binding.most_pages is some(most) and pages - result == most }
+
+  if binding.fewest_pages is some(fewest) and pages < fewest { return pages - fewest }
+  if binding.most_pages is some(most) and pages > most { return pages - most }
+  0
+}
+
 pub fn spine_width(pages: Int, binding: Binding) -> Mm {
   leaves = pages / 2
   Mm(binding.leaf_mm) * leaves + binding.covers_mm

@@ -37,6 +37,13 @@ pub data Binding is Json {
   // Between one book and the next on the shelf.
   gap_mm: Length = 2,
   spine_height_mm: Extent = 198,
+  // What the binder can make, both included. None means that there's no limit.
+  fewest_pages: Count? = none,
+  most_pages: Count? = none,
+} where are_in_order(fewest_pages, most_pages), "fewest_pages is above most_pages"
+
+pub fn are_in_order(fewest: Count?, most: Count?) -> Bool {
+  not (fewest is some(low) and most is some(high) and low > high)
 }
 
 pub data Lettering is Json {

@@ -21,6 +21,7 @@ test "a plan that can't be printed is refused, with the reason" {
   expect refusal(with_member(`"binding":{"section_pages":15}`)).contains("even number")
   expect refusal(with_member(`"binding":{"leaf_mm":0}`)).contains("leaf_mm")
   expect refusal(with_member(`"binding":{"gap":3}`)).contains("gap")
+  expect refusal(with_member(`"binding":{"fewest_pages":577,"most_pages":576}`)).contains("above")
 }
 
 test "a protected area may reach the picture's edge, but not pass it" {

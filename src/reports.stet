@@ -88,6 +88,8 @@ fn spine_problems(plan: Plan, layout: Layout, index: Size) -> Text {
     }
   }
 
+  excess = layout.books[index].excess
+  if excess != 0 { problems.push(wording.excess_pages(excess)) }
   missing = layout.shelf.missing_rows()
   if missing > 0 { problems.push("picture is {missing} px short") }
   problems.join("; ")

@@ -137,6 +137,17 @@ test "each row's problems are the ones that its measurements show" (sketch: Sket
       if row[0] == "spine" and area.top < top { expected.push("head cuts {area.name}") }
     }
 
+    if row[0] == "spine" {
+      pages = whole_number(row[3])
+      if plan.binding.fewest_pages is some(fewest) and pages < fewest {
+        expected.push("{(fewest - pages).with_noun("page")} too few")
+      }
+
+      if plan.binding.most_pages is some(most) and pages > most {
+        expected.push("{(pages - most).with_noun("page").replace(",", "")} too many")
+      }
+    }
+
     missing_rows = whole_number(row[10]) - plan.picture.height
     if row[0] == "spine" and missing_rows > 0 {
       expected.push("picture is {missing_rows} px short")

@@ -62,6 +62,9 @@ pub data Sketch {
   corners: Corners,
   gap: Column,
   spine_height: Millimetres,
+  fewest: Pages? = none,
+  // How far the most pages are above the fewest.
+  leeway: Pages? = none,
 }
 
 pub fn Sketch.plan(self) -> Plan {
@@ -91,6 +94,8 @@ pub fn Sketch.plan(self) -> Plan {
       entries_per_contents_page: 2,
       gap_mm: plan.Mm(@gap),
       spine_height_mm: plan.Mm(@spine_height),
+      fewest_pages: @fewest.map(pages => plan.Count(pages)),
+      most_pages: @leeway.map(pages => plan.Count((@fewest else 1) + pages - 1)),
     },
     lettering: plan.Lettering { end_margin_mm: 1 },
     picture: Picture { width: 60, height: 40, areas },

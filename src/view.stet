@@ -44,13 +44,17 @@ const help = """
 
 // This runs several times for each key, so the state may only change inside a handler.
 pub fn show(edit app: App, folder: Path) {
+  ui.with_size((columns, rows) => show_at_size(edit app, folder, columns, rows))
+}
+
+fn show_at_size(edit app: App, folder: Path, columns: Size, rows: Size) {
   ui.intercept_keys(_ => {
     app.notice = none
     false
   })
 
   layout = Layout.of(app.plan)
-  heading(app, layout)
+  heading_rows = heading(app, layout, columns)
   if app.is_shelf_large {
     ui.canvas((edit frame) => preview.draw(edit frame, app, layout))
   } else {
@@ -93,9 +97,15 @@ pub fn show(edit app: App, folder: Path) {
     some(:help) => help_dialog(edit app)
     some(:confirm_quit) => quit_dialog(edit app, folder)
     some(:confirm_overwrite) => overwrite_dialog(edit app, folder)
-    some(:form(form)) => form_dialog(edit app, form)
+    some(:form(form)) => form_dialog(edit app, form, dialog_rows(rows, heading_rows))
     none => {}
   }
+}
+
+// How tall a dialog in the middle of the screen may be, and leave the heading and the warning about
+// the shape in view. On a screen of under 24 rows, the dialog comes first.
+fn dialog_rows(screen_rows: Size, heading_rows: Size) -> Size {
+  max(screen_rows - max(2 * heading_rows, 5), 18)
 }
 
 // Returns whether everything was saved. If it wasn't, the screen says why.
@@ -128,9 +138,9 @@ fn save(edit app: App, folder: Path, replacing: files.Replacing) -> Bool {
   true
 }
 
-fn form_dialog(edit app: App, take form: Form) {
+fn form_dialog(edit app: App, take form: Form, rows: Size) {
   label_columns = form.entries.map(entry => entry.field.label.size).max() else 0
-  ui.dialog("form", copy form.heading, width: :fixed(64), () => {
+  ui.dialog("form", copy form.heading, width: :fixed(64), height: :at_most(rows), () => {
     var is_submitted = false
 
     // On a short screen only the fields scroll, so that a mistake and the keys stay in view.
@@ -196,8 +206,9 @@ fn overwrite_dialog(edit app: App, folder: Path) {
   })
 }
 
-// The problems are counted here, since the lists below may have scrolled past them.
-fn heading(app: App, layout: Layout) {
+// The problems are counted here, since the lists below may have scrolled past them. Returns
+// how many rows it takes.
+fn heading(app: App, layout: Layout, columns: Size) -> Size {
   var details = List<Run>()
   if app.has_unsaved_changes() { details.push(Run { text: "unsaved", style: warning }) }
   if app.has_stale_reports { details.push(Run { text: "stale reports", style: warning }) }
@@ -210,18 +221,34 @@ fn heading(app: App, layout: Layout) {
     Run { text: "✗ {problems.join(", ")}", style: Style { color: :red, bold: true } }
   }
 
-  // The title gives way first, down to its ellipsis. After that the verdict gets a row of its own.
+  // The title gives way first, down to its ellipsis. After that the verdict gets rows of its own.
   gap = 2
   needed = 1 + (details + [verdict]).sum(run => gap + tui.display_width(run.text))
-  ui.with_size(height: :fit, (columns, _) => {
-    ui.row(gap: gap, () => {
-      ui.label(app.plan.title, style: Style { bold: true }, width: :fill)
-      for run in details { ui.label(run.text, style: run.style) }
-      if needed <= columns { ui.label(verdict.text, style: verdict.style) }
-    })
-
-    if needed > columns { ui.label(verdict.text, style: verdict.style, align: :right) }
+  ui.row(gap: gap, () => {
+    ui.label(app.plan.title, style: Style { bold: true }, width: :fill)
+    for run in details { ui.label(run.text, style: run.style) }
+    if needed <= columns { ui.label(verdict.text, style: verdict.style) }
   })
+
+  if needed <= columns { return 1 }
+  lines = break_at_commas(verdict.text, columns)
+  for line in lines { ui.label(line, style: verdict.style, align: :right) }
+  1 + lines.size
+}
+
+fn break_at_commas(list: Str, columns: Size) -> List<Text> {
+  var lines = List<Text>(), rest = list
+  loop {
+    (item, after) = rest.cut_text(", ")
+    piece = if after is none { Text(item) } else { "{item}," }
+    if lines.last() is some(line) and tui.display_width("{line} {piece}") <= columns {
+      lines[lines.size - 1].add(" {piece}")
+    } else {
+      lines.push(piece)
+    }
+
+    rest = after else return lines
+  }
 }
 
 fn shape_warning(app: App) {

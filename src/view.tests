@@ -296,15 +296,31 @@ test "the heading counts problems that are out of sight, however long the set's 
 
 // The shelf's width and the counts of cuts, titles and missing rows run to many digits.
 type Many = Int where 0 <= it <= 120
-data Crowd { areas: Many, volumes: Many, covers: plan.Length, spine_height: plan.Extent }
+
+data Crowd {
+  areas: Many,
+  volumes: Many,
+  thick_volumes: Many,
+  has_limits: Bool,
+  covers: plan.Length,
+  spine_height: plan.Extent,
+}
 
 fn Crowd.plan(self) -> Plan {
   sea = Area { name: "Sea", left: 0, top: 0, width: 1_000_000, height: 1 }
+  thick = Volume { title: "Thick", stories: [Story { title: "Saga", pages: 100 }] }
+  limit: plan.Count? = if @has_limits { 32 } else { none }
   Plan {
     title: "Tales".repeat(40),
-    binding: plan.Binding { covers_mm: @covers, spine_height_mm: @spine_height },
+    binding: plan.Binding {
+      covers_mm: @covers,
+      spine_height_mm: @spine_height,
+      fewest_pages: limit,
+      most_pages: limit,
+    },
     picture: plan.Picture { width: 1_000_000, height: 100, areas: List.filled(@areas, sea) },
-    volumes: List.filled(1 + @volumes, Volume { title: "Thin" }),
+    volumes: List.filled(1 + @volumes, Volume { title: "Thin" })
+      + List.filled(@thick_volumes, thick),
   }
 }
 
@@ -314,18 +330,21 @@ test "at 80 by 24, no warning hides or shortens another" (
   is_stale: Bool,
   is_shelf_large: Bool,
   is_misshapen: Bool,
+  has_form: Bool,
 ) {
   var screen = Screen(crowd.plan())
   screen.app.is_saved_in_doubt = is_unsaved
   screen.app.has_stale_reports = is_stale
   screen.app.is_shelf_large = is_shelf_large
   if is_misshapen { screen.app.artwork = blank_artwork(150, 110) }
-  text = screen.press("").text()
+  text = screen.press(if has_form { "o" } else { "" }).text()
 
   layout = Layout.of(crowd.plan())
   expect text.contains("unsaved") == is_unsaved and text.contains("stale reports") == is_stale
   expect text.contains("shelf {wording.mm(layout.shelf.width)}")
-  expect text.contains(wording.problems(layout).join(", ")) and text.contains("q quit")
+  expect wording.problems(layout).all(problem => text.contains(problem))
+  expect text.words().list().join(" ").contains(wording.problems(layout).join(", "))
+  expect text.contains("q quit")
   expect text.contains("picture.ppm is 150×110, options say 1000000×100.") == is_misshapen
 }
 
@@ -394,7 +413,7 @@ test "v fills the screen with the shelf, and keeps its marks" {
 test "the screen gives each book and each area its own verdict" (sketch: Sketch) {
   plan = sketch.plan()
   layout = Layout.of(plan)
-  var screen = Screen(plan, (120, 30))
+  var screen = Screen(plan, (140, 30))
   frame = screen.press("\t")
   problems = wording.problems(layout)
   expect row_of(frame, 0)
@@ -408,6 +427,16 @@ test "the screen gives each book and each area its own verdict" (sketch: Sketch)
   labels =
     List.filled_by(lanes.size, i => "{i + 1}{if layout.books[i].title.fits() { "✓" } else { "✗" }}")
   expect rows.has(lanes.join(" ")) and rows.has(labels.join(" "))
+
+  below_titles = rows[(rows.find(lanes.join(" ")) else panic("it was just found")) + 1]
+  for index, cell in below_titles.split_text("│").list()[1..] {
+    excess = layout.books[index].excess
+    expect if excess == 0 {
+      not cell.contains("too")
+    } else {
+      cell.trim() == wording.excess_pages(excess)
+    }
+  }
 
   for index, area in plan.picture.areas {
     cuts = wording.cuts_in_brief(layout.cuts[index])
@@ -584,10 +613,12 @@ test "a refused form shows the reason, the field and the way out" (
   _ = screen.press(each("o", "e", "t", "\te"))
   some(:form(form)) = copy screen.app.dialog else panic("no form opened")
 
-  // No field may be blank. Enter may be pressed in any other.
+  // Only a limit may be blank. Enter may be pressed in any other field.
   count = form.entries.size
-  frame = screen.press("\t".repeat(wrong % count) + "\x15" + "\t".repeat(onward % count) + "\r")
-  label = form.entries[wrong % count].field.label
+  field = form.entries[wrong % count].field
+  spoil = if field is :fewest_pages | :most_pages { "0" } else { "\x15" }
+  frame = screen.press("\t".repeat(wrong % count) + spoil + "\t".repeat(onward % count) + "\r")
+  label = field.label
   expect frame.text().contains("{label} must be") and frame.text().contains("Esc cancel")
   expect frame.text().contains("│ {label}  ")
 }
@@ -623,6 +654,26 @@ test "only the selected area is edited or removed" {
 test "a change of options recalculates the shelf" {
   text = after_typing("o\t\t\t\x1564\r").text()
   expect text.contains("256 pp") and text.contains("shelf 45.6 mm")
+}
+
+fn set_limits(fewest: Str, most: Str) -> Text { "o{"\t".repeat(14)}\x15{fewest}\t\x15{most}\r" }
+
+test "limits can be undone, and stop no move or save" {
+  var screen = Screen(three_volumes())
+  text = screen.press("o").text()
+  expect text.contains("Fewest pages in a book") and text.contains("Most pages in a book")
+  expect row_of(screen.press(escape + set_limits("96", "208")), 0).ends_with("✓ no problems")
+  expect row_of(screen.press("Ls"), 0).ends_with("1 book too thin, 1 book too thick")
+  expect files.read_plan("set") == screen.app.plan.value
+  _ = screen.press("uu")
+  expect screen.app.plan.value == three_volumes()
+}
+
+test "a lane says all of a long count of pages" {
+  volumes = List.filled(4, Volume { title: "Part" })
+  var screen = Screen(Plan { title: "Long", volumes })
+  frame = screen.press(set_limits("1000000", ""))
+  expect frame.text().count("│999984 pages too") == 4 and frame.text().count("│few") == 4
 }
 
 test "no keys put the selection outside the plan" (choices: List<u8>) {

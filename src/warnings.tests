@@ -202,6 +202,33 @@ test "a picture that's one row short of the head is a problem" with scenarios {
   })
 }
 
+fn set_limits(fewest: Str, most: Str) -> Text { "o{"\t".repeat(14)}\x15{fewest}\t\x15{most}\r" }
+
+test "books outside the page limits are problems" with scenarios {
+  in_sample(() => {
+    program = start()
+    expect press(program, set_limits("577", "576"))
+      .contains("Fewest pages in a book must be no more than the most.")
+    expect not press(program, escape).contains("unsaved")
+
+    first_four = press(program, set_limits("480", "576"))
+    expect first_four.count("pages too") == 1 and first_four.contains(" │32 pages too many ")
+    last_four = press(program, "llll")
+    expect last_four.count("pages too") == 2 and last_four.contains(" │128 pages too few")
+
+    expect press(program, set_height(2085) + "s")
+      .words()
+      .list()
+      .join(" ")
+      .contains(
+        "✗ 1 area cut, 1 title too big, 1 book too thin, 1 book too thick, picture 1 px short"
+      )
+    expect saved_problems()[2] == "32 pages too many; picture is 1 px short"
+    expect saved_problems()[8]
+      == "title is 11.6 mm too wide; 128 pages too few; picture is 1 px short"
+  })
+}
+
 test "three thin books leave most of their spines bare, until the picture is taller"
     with scenarios {
   in_sample(() => {

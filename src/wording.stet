@@ -1,6 +1,7 @@
 // The words for measurements and problems, which the screen and the saved files share.
 import ./cuts { Cuts }
 import ./layout { Layout }
+import ./pages
 import ./plan { Mm, Plan }
 import ./shelf
 import ./titles { TitleFit }
@@ -34,16 +35,33 @@ pub fn title_fit(fit: TitleFit) -> Text {
   "title fits"
 }
 
+// For a book that's outside the page limits.
+pub fn excess_pages(excess: Int) -> Text {
+  count = excess.abs()
+  "{count} {if count == 1 { "page" } else { "pages" }} too {if excess < 0 { "few" } else { "many" }}"
+}
+
 // Returns an empty list if all is well.
 pub fn problems(layout: Layout) -> List<Text> {
   // Each area is counted once, however many times it's cut and whatever cuts it.
   spec cut_areas = layout.cuts.count(cuts => cuts.gaps.size > 0 or cuts.is_trimmed)
   spec big_titles = layout.books.count(book => not book.title.fits())
+  spec thin_books = layout.books.count(book => book.excess < 0)
+  spec thick_books = layout.books.count(book => book.excess > 0)
   spec top = layout.shelf.top_row
-  claim result.size == Int(cut_areas > 0) + Int(big_titles > 0) + Int(top < 0)
+  spec before_books = Int(cut_areas > 0) + Int(big_titles > 0)
+  claim result.size == before_books + Int(thin_books > 0) + Int(thick_books > 0) + Int(top < 0)
   claim if cut_areas > 0 { result[0] == "{cut_areas.with_noun("area")} cut" }
   claim if big_titles > 0 {
     result[Int(cut_areas > 0)] == "{big_titles.with_noun("title")} too big"
+  }
+
+  claim if thin_books > 0 {
+    result[before_books] == "{thin_books.with_noun("book")} too thin"
+  }
+
+  claim if thick_books > 0 {
+    result[before_books + Int(thin_books > 0)] == "{thick_books.with_noun("book")} too thick"
   }
 
   claim if top < 0 {
@@ -55,18 +73,26 @@ pub fn problems(layout: Layout) -> List<Text> {
   if cut > 0 { found.push("{cut.with_noun("area", "areas")} cut") }
   misfits = layout.books.count(book => not book.title.fits())
   if misfits > 0 { found.push("{misfits.with_noun("title", "titles")} too big") }
+  thin = layout.books.count(book => book.excess < 0)
+  if thin > 0 { found.push("{thin.with_noun("book", "books")} too thin") }
+  thick = layout.books.count(book => book.excess > 0)
+  if thick > 0 { found.push("{thick.with_noun("book", "books")} too thick") }
   missing = layout.shelf.missing_rows()
   if missing > 0 { found.push("picture {missing} px short") }
   found
 }
 
-// The designer is never told that all is well while an area is cut, a title crosses its margins or
-// the picture stops short of the head, and is never told of a problem that isn't there.
+// The designer is never told that all is well while an area is cut, a title crosses its margins, a
+// book is outside the limits or the picture stops short of the head, and is never told of a problem
+// that isn't there.
 pub proof fn no_problems_means_ready_to_print(plan: Plan) {
   spec worked_out = Layout.of(plan)
   claim problems(worked_out).is_empty()
     == ((every area in plan.picture.areas { cuts.is_on_one_spine(area, worked_out.shelf) })
       and not worked_out.shelf.is_bare_at_head(plan.binding.spine_height_mm, plan.picture)
+      and (every book in worked_out.books {
+        pages.is_within_limits(book.pages.total, plan.binding)
+      })
       and every book in worked_out.books {
         titles.are_inside(
           book.title.lines, book.spine, plan.binding.spine_height_mm, plan.lettering,

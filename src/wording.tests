@@ -1,3 +1,4 @@
+import ./plan { Binding }
 import ./samples { every_kind_of_cut, three_volumes }
 
 test "every cut is named" {
@@ -20,4 +21,21 @@ test "a title's verdict says how much is missing" {
     == "0.001 mm too wide"
   expect title_fit(TitleFit { lines: [], spare_width: each(Mm(9), Mm(-9)), spare_length: -10 })
     == "10 mm too long"
+}
+
+test "books outside the limits are counted after the titles, and the limits are inclusive" {
+  var plan = every_kind_of_cut()
+  plan.binding = Binding { ..plan.binding, fewest_pages: 96, most_pages: 208 }
+  expect problems(Layout.of(plan)) == ["4 areas cut"]
+
+  plan.binding = Binding { ..plan.binding, fewest_pages: 97, most_pages: 207 }
+  plan.lettering.line_height_mm = 9
+  expect problems(Layout.of(plan))
+    == ["4 areas cut", "2 titles too big", "2 books too thin", "1 book too thick"]
+}
+
+test excess_pages {
+  -1   => "1 page too few"
+  -128 => "128 pages too few"
+  1024 => "1024 pages too many"
 }
