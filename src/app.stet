@@ -84,7 +84,7 @@ pub fn App.change_to(edit self, take changed: Plan) {
 }
 
 // Moves the selected story by some lanes and rows, and the cursor with it. In a shorter lane it
-// goes to the end.
+// goes to the end. A pinned story only moves within its lane.
 pub fn App.move_story(edit self, across: Int, down: Int) {
   // No story is lost, doubled or changed, and the cursor stays on the one that it was on.
   claim every story: Story {
@@ -94,10 +94,13 @@ pub fn App.move_story(edit self, across: Int, down: Int) {
   claim if (old self).has_story() { @selected_story() == (old self).selected_story() }
 
   // If there's a story to move and a lane to move it to, it goes there, as near to the row as it
-  // can, and that's the only change to the plan. Otherwise nothing happens.
+  // can, and that's the only change to the plan. If a pin holds it, there's only a notice.
+  // Otherwise nothing happens.
   spec from = old @cursor
   spec lane = from.volume + across
-  claim if (old self).selected_story() is not none and 0 <= lane < (old @plan.volumes).size {
+  claim if (old self).selected_story() is some(story) and story.is_pinned and across != 0 {
+    self == App { ..old self, notice: @notice } and @notice is some(:failed(_))
+  } else if (old self).selected_story() is not none and 0 <= lane < (old @plan.volumes).size {
     plan.is_move(old @plan.value, @plan.value, from, @cursor)
       and @cursor.volume == lane
       and @cursor.row == max(min(from.row + down, @plan.volumes[lane].stories.size - 1), 0)
@@ -106,6 +109,11 @@ pub fn App.move_story(edit self, across: Int, down: Int) {
   }
 
   if not @has_story() { return }
+  if across != 0 and @plan.volumes[@cursor.volume].stories[@cursor.row].is_pinned {
+    @notice = :failed("This story is pinned to its volume. Press p to unpin it.")
+    return
+  }
+
   volume = Size.of(@cursor.volume + across) else return
   target = @plan.volumes.get(volume) else return
   last_row = if across == 0 { target.stories.size - 1 } else { target.stories.size }
@@ -115,6 +123,14 @@ pub fn App.move_story(edit self, across: Int, down: Int) {
   changed.move_story(@cursor, to)
   @change_to(changed)
   @cursor = to
+}
+
+pub fn App.toggle_pin(edit self) {
+  if not @has_story() { return }
+  var changed = @plan.value
+  edit story = changed.volumes[@cursor.volume].stories[@cursor.row]
+  story.is_pinned = not story.is_pinned
+  @change_to(changed)
 }
 
 pub fn App.open_form(edit self, subject: Subject) { @dialog = :form(Form.new(subject, @plan)) }

@@ -105,7 +105,10 @@ fn limit_entry(field: Field, limit: Count?) -> Entry {
 pub fn Form.applied_to(self, take plan: Plan) -> Plan {
   match @subject {
     :new_story(place) => plan.volumes[place.volume].stories.insert(place.row, @story())
-    :story(place) => plan.volumes[place.volume].stories[place.row] = @story()
+    :story(place) => {
+      edit story = plan.volumes[place.volume].stories[place.row]
+      story = Story { ..@story(), is_pinned: story.is_pinned }
+    }
     :new_volume(index) => plan.volumes.insert(index, Volume { title: @title(:title) })
     :volume(index) => plan.volumes[index].title = @title(:title)
     :new_area => plan.picture.areas.push(@area(plan.picture))

@@ -71,6 +71,7 @@ fn draw_lane(edit frame: Frame, app: App, layout: Layout, index: Size) {
     story = volume.stories[row]
     style = Style { reverse: has_focus and row == app.cursor.row }
     put_line(edit frame, top + row - first, story.title, "{story.pages}", style)
+    if story.is_pinned { frame.put(frame.columns - 1, top + row - first, "◆", plain) }
   }
 
   if first > 0 { frame.put(0, top, "↑", plain) }

@@ -23,7 +23,11 @@ fn is_title(text: Str) -> Bool {
   not unicode.trim(text).is_empty() and not text.char_list().any(char => char.is_unsafe_to_print())
 }
 
-pub data Story is Json { title: Title, pages: Count }
+// A pinned story stays in its volume.
+pub data Story { title: Title, pages: Count, is_pinned: Bool = false }
+
+pub Story is Json { omits_defaults = true }
+
 pub data Volume is Json { title: Title, stories: List<Story> = [] }
 
 pub data Binding is Json {

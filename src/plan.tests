@@ -14,6 +14,15 @@ test "settings that are left out take their defaults" {
   expect plan.binding == Binding { leaf_mm: 0.085 } and plan.lettering == Lettering {}
 }
 
+test "an older plan has no pins and no limits, and is saved without them" {
+  plan = Plan.from_json(
+    `{"title":"Set","volumes":[{"title":"One","stories":[{"title":"A","pages":1}]}]}`
+  )
+  expect not plan.volumes[0].stories[0].is_pinned
+  expect plan.binding.fewest_pages is none and plan.binding.most_pages is none
+  expect not plan.to_json().contains(each("is_pinned", "fewest_pages", "most_pages"))
+}
+
 test "a plan that can't be printed is refused, with the reason" {
   expect refusal(`{"title":"Set","volumes":[]}`).contains("at least one volume")
   expect refusal(`{"title":" ","volumes":[{"title":"One"}]}`).contains("not blank")

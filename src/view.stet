@@ -18,9 +18,10 @@ table Direction | arrow: Key | letter: Char | capital: Char | lanes: Int | rows:
   down          | :down      | 'j'          | 'J'           | 0          | 1
 }
 
+// Wider gaps wouldn't leave room for them all in 80 columns.
 table key_hint(focus: Focus) -> Str {
-  :stories => "Shift+←↑↓→ move  a add  e edit  Tab areas  v shelf  s save  ? help  q quit"
-  :areas   => "↑↓ select  a add  e edit  x remove  Tab stories  s save  ? help  q quit"
+  :stories => "Shift+←↑↓→ move·a add·e edit·p pin·Tab areas·v shelf·s save·? help·q quit"
+  :areas   => "↑↓ select·a add·e edit·x remove·Tab stories·s save·? help·q quit"
 }
 
 const warning = Style { color: :yellow }
@@ -28,6 +29,7 @@ const warning = Style { color: :yellow }
 const help = """
   ← ↑ ↓ →  h j k l       select a story
   Shift+arrow  H J K L   move it to another volume, or up or down
+  p                      pin it to its volume (◆), or unpin it
   Tab                    go to the protected areas, and back
   a  e  x                add, edit or remove a story or an area
   n  t  X                add, retitle or remove a volume
@@ -272,7 +274,8 @@ fn selection_details(app: App, layout: Layout) -> Text {
   (volume, row) = (app.cursor.volume, app.cursor.row)
   story = app.plan.volumes[volume].stories.get(row) else return ""
   range = layout.books[volume].pages.stories[row]
-  "{story.title}: volume {volume + 1}, pages {range.first}–{range.last}"
+  pin = if story.is_pinned { ", pinned" } else { "" }
+  "{story.title}: volume {volume + 1}, pages {range.first}–{range.last}{pin}"
 }
 
 fn lane_keys(edit app: App) {
@@ -291,6 +294,7 @@ fn lane_keys(edit app: App) {
   if ui.is_pressed(:char('a')) { app.add_story() }
   if ui.is_pressed(:char('e')) or ui.is_pressed(:enter) { app.edit_story() }
   if ui.is_pressed(:char('x')) or ui.is_pressed(:delete) { app.remove_story() }
+  if ui.is_pressed(:char('p')) { app.toggle_pin() }
   if ui.is_pressed(:char('n')) { app.open_form(:new_volume(app.cursor.volume + 1)) }
   if ui.is_pressed(:char('t')) { app.open_form(:volume(app.cursor.volume)) }
   if ui.is_pressed(:char('X')) { app.remove_volume() }

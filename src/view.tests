@@ -113,6 +113,7 @@ table Step     | keys: Str {
   add_story    | "aFir\t12\r"
   edit_story   | "e\t\x1577\r"
   remove_story | "x"
+  pin          | "p"
   add_lane     | "nExtra\r"
   retitle_lane | "t!\r"
   remove_lane  | "X"
@@ -141,7 +142,7 @@ fn Desk.after(take self, step: Step) -> Desk {
     }
     :move_left | :move_right => {
       other = if step is :move_left { @lane - 1 } else { @lane + 1 }
-      if count > 0 and 0 <= other < @lanes.size {
+      if count > 0 and 0 <= other < @lanes.size and not @lanes[@lane].stories[@row].is_pinned {
         story = @lanes[@lane].stories.remove(@row)
         (@lane, @row) = (other, min(@row, @lanes[other].stories.size))
         @lanes[@lane].stories.insert(@row, story)
@@ -153,6 +154,9 @@ fn Desk.after(take self, step: Step) -> Desk {
     }
     :edit_story => if count > 0 { @lanes[@lane].stories[@row].pages = 77 }
     :remove_story => if count > 0 { _ = @lanes[@lane].stories.remove(@row) }
+    :pin => if count > 0 {
+      @lanes[@lane].stories[@row].is_pinned = not @lanes[@lane].stories[@row].is_pinned
+    }
     :add_lane => {
       @lane += 1
       @lanes.insert(@lane, Volume { title: "Extra" })
@@ -191,6 +195,15 @@ test "the keys do to the plan what they do to plain lists, and s saves it" (step
 
   _ = screen.press("s")
   expect files.read_plan("set") == Plan { ..three_volumes(), volumes: desk.lanes }
+}
+
+test "a pinned story is marked, and says why it won't go sideways" {
+  expect not after_typing(each("", "pp", "pu", "\tp")).text().contains("◆")
+  text = after_typing("jp").text()
+  expect text.count("◆") == 1 and text.words().list().join(" ").contains("│Birch 50◆│")
+  expect text.contains("Birch: volume 1, pages 39–88, pinned")
+  expect after_typing("lp" + each("H", "L", shift_right)).text().contains("is pinned to its volume")
+  expect order_after("pLJ") == "BA|C|DE" and order_after("ppL") == "B|AC|DE"
 }
 
 test "the lanes scroll to the selected story" {
