@@ -1,0 +1,201 @@
+// What a search needs to know of a plan. Every problem depends only on how many sections each book
+// has, so here the rules are turned round, to say which counts of sections have none.
+import ./layout { Layout }
+import ./plan { Mm, Place, Plan, Story }
+import ./proposal { Move }
+import ./spans { Span, Spans }
+
+// Some stories, and the pages that they take up. Each takes whole leaves, since what follows it
+// starts on a right-hand page or is the end of a section. So their order doesn't matter.
+pub data Load { stories: Int = 0, pages: Int = 0 }
+
+pub fn Load.of(story: Story) -> Load { Load { stories: 1, pages: story.pages + story.pages % 2 } }
+
+pub fn Load.plus(self, other: Load) -> Load {
+  Load { stories: @stories + other.stories, pages: @pages + other.pages }
+}
+
+pub fn Load.minus(self, other: Load) -> Load {
+  Load { stories: @stories - other.stories, pages: @pages - other.pages }
+}
+
+// A story that isn't pinned.
+pub data Piece { home: Place, length: Int, load: Load }
+
+pub data Bin {
+  // What the volume holds now. It may only end up empty if that's nothing.
+  load: Load,
+  pinned: Load,
+  // Its own pieces are those from `first` up to but not including `end`.
+  first: Size,
+  end: Size,
+  // The counts of sections that its title fits on, and that the page limits allow.
+  sections: Span,
+}
+
+pub type Puzzle {
+  binding: plan.Binding,
+  picture: plan.Picture,
+  // By volume, and the longest first within each.
+  pub readonly pieces: List<Piece>,
+  pub readonly bins: List<Bin>,
+  // All the stories.
+  pub readonly load: Load,
+  // How many sections the whole shelf can have, if the picture is to reach the head of the spines
+  // and lose no protected area there.
+  pub readonly totals: Span,
+}
+
+// An arrangement that has no problems, as the volume that each piece goes to.
+pub data Solution { volumes: List<Size>, cost: Cost }
+
+// The least is the best. The spread is from the thinnest book to the thickest, in sections.
+pub data Cost { moves: Int, spread: Int, length: Int }
+
+pub Cost is Ordered
+
+pub fn Puzzle.of(plan: Plan) -> Puzzle {
+  var pieces = List<Piece>(), bins = List<Bin>(), all = Load {}
+  for volume, book in Layout.of(plan).books {
+    first = pieces.size
+    var load = Load {}, pinned = Load {}
+    for row, story in plan.volumes[volume].stories {
+      load = load.plus(Load.of(story))
+      if story.is_pinned {
+        pinned = pinned.plus(Load.of(story))
+      } else {
+        pieces.push(Piece {
+          home: Place { volume, row },
+          length: story.pages,
+          load: Load.of(story),
+        })
+      }
+    }
+
+    pieces[first..].sort_by_int(piece => -piece.length)
+    bins.push(Bin {
+      load,
+      pinned,
+      first,
+      end: pieces.size,
+      sections: sections_for(book, plan.binding),
+    })
+
+    all = all.plus(load)
+  }
+
+  totals = totals_for_picture(plan).within(totals_to_hold(all, bins.size, plan.binding))
+  Puzzle { binding: plan.binding, picture: plan.picture, pieces, bins, load: all, totals }
+}
+
+// Far more sections than any shelf has.
+const no_limit = 1 << 60
+
+fn section_width(binding: plan.Binding) -> Int {
+  binding.leaf_mm.units * (binding.section_pages / 2)
+}
+
+fn sections_for(book: layout.Book, binding: plan.Binding) -> Span {
+  // No thickness helps a title that's too long.
+  if book.title.spare_length < 0 { return Span { low: 1, high: 0 } }
+
+  leaves_for_title = book.spine - book.title.spare_width - Mm(binding.covers_mm)
+  Span {
+    low: max(
+      leaves_for_title.units.ceil_div(section_width(binding)),
+      (binding.fewest_pages else 1).ceil_div(binding.section_pages),
+    ),
+    high: if binding.most_pages is some(most) { most / binding.section_pages } else { no_limit },
+  }
+}
+
+// The width of the covers of some books, and of the gaps between them.
+fn bare_width(books: Int, binding: plan.Binding) -> Int {
+  books * binding.covers_mm.units + (books - 1) * binding.gap_mm.units
+}
+
+fn totals_for_picture(plan: Plan) -> Span {
+  (binding, picture) = (plan.binding, plan.picture)
+
+  // The spines hold this many of the picture's rows, divided by the shelf's width.
+  scale = binding.spine_height_mm.units * picture.width
+  bare = bare_width(plan.volumes.size, binding)
+  low = (scale / (picture.height + 1) + 1 - bare).ceil_div(section_width(binding))
+  top = picture.areas.map(area => area.top).min() else return Span { low, high: no_limit }
+  Span { low, high: (scale / (picture.height - top) - bare).floor_div(section_width(binding)) }
+}
+
+fn totals_to_hold(load: Load, books: Int, binding: plan.Binding) -> Span {
+  (section, entries) = (binding.section_pages, binding.entries_per_contents_page)
+  printed = books * binding.front_pages.round_up(2) + load.pages
+  fewest_contents = max(2 * books, load.stories.ceil_div(entries))
+  most_contents = 2 * books + 2 * (max(load.stories - 1, 0) / (2 * entries))
+  most_blanks = books * (section - 2)
+  Span {
+    low: (printed + fewest_contents).ceil_div(section),
+    high: (printed + most_contents + most_blanks) / section,
+  }
+}
+
+// However the load is shared among this many books, their sections add up to one of these.
+pub fn Puzzle.totals_to_hold(self, load: Load, books: Int) -> Span {
+  totals_to_hold(load, books, @binding)
+}
+
+// The pages of a book with this load, less the blank leaves that fill its last section.
+pub fn Puzzle.printed_pages(self, load: Load) -> Int {
+  contents_leaves = max(load.stories.ceil_div(2 * @binding.entries_per_contents_page), 1)
+  @binding.front_pages.round_up(2) + 2 * contents_leaves + load.pages
+}
+
+pub fn Puzzle.section_pages(self) -> Int { @binding.section_pages }
+
+pub fn Puzzle.sections(self, load: Load) -> Int {
+  @printed_pages(load).ceil_div(@binding.section_pages)
+}
+
+// The places along the shelf where a gap that began there would cut an area.
+pub type Hazards { binding: plan.Binding, places: Spans }
+
+// For a shelf of `total` sections.
+pub fn Puzzle.hazards(self, total: Int) -> Hazards {
+  shelf_width = total * section_width(@binding) + bare_width(@bins.size, @binding)
+  places = @picture.areas.map(area => Span {
+    low: start_of(area.left + 1, shelf_width, @picture.width) - @binding.gap_mm.units,
+    high: start_of(area.left + area.width, shelf_width, @picture.width) - 1,
+  })
+
+  Hazards { binding: @binding, places: Spans.of(places) }
+}
+
+// The first place on the shelf that's rounded to this column's edge, or to a later one.
+fn start_of(column: Int, shelf_width: Int, picture_width: Int) -> Int {
+  shelf_width.mul_div(2 * column - 1, 2 * picture_width, :ceiling) else panic("it's off the shelf")
+}
+
+// The counts of sections that the first `books` books can't have together, since the gap after them
+// would cut an area.
+pub fn Hazards.after(self, books: Int) -> Spans {
+  (bare, section) = (bare_width(books, @binding), section_width(@binding))
+  Spans.of(@places.runs.map(run => Span {
+    low: (run.low - bare).ceil_div(section),
+    high: (run.high - bare).floor_div(section),
+  }))
+}
+
+// By how many pages that gap would have to shift, to cut no area.
+pub fn Hazards.pages_to_clear(self, books: Int, sections: Int) -> F64 {
+  place = sections * section_width(@binding) + bare_width(books, @binding)
+  F64(2 * @places.depth(place)) / F64(@binding.leaf_mm.units)
+}
+
+// In the order of their stories along the shelf.
+pub fn Puzzle.moves(self, solution: Solution) -> List<Move> {
+  var moves = List<Move>()
+  for index, piece in @pieces {
+    to = solution.volumes[index]
+    if to != piece.home.volume { moves.push(Move { from: piece.home, to }) }
+  }
+
+  moves.sorted_by(move => (move.from.volume, move.from.row))
+}

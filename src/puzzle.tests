@@ -1,0 +1,67 @@
+import ./plan { Binding }
+import ./samples { Sketch, three_volumes }
+
+// Expects the puzzle to find just the problems that the layout has, kind by kind.
+fn expect_agreement(plan: Plan) {
+  (puzzle, layout) = (Puzzle.of(plan), Layout.of(plan))
+  sections = puzzle.bins.map(bin => puzzle.sections(bin.load))
+  for index, book in layout.books {
+    expect sections[index] * plan.binding.section_pages == book.pages.total
+    expect (puzzle.bins[index].sections.distance(sections[index]) == 0)
+      == (book.title.fits() and book.excess == 0)
+  }
+
+  expect (puzzle.totals.distance(sections.sum()) == 0)
+    == (layout.shelf.top_row >= 0 and not layout.cuts.any(cuts => cuts.is_trimmed))
+
+  hazards = puzzle.hazards(sections.sum())
+  for books in 1..sections.size {
+    before = sections[..books].sum()
+    is_cutting = layout.cuts.any(cuts => cuts.gaps.has(books - 1))
+    expect hazards.after(books).meet(Span { low: before, high: before }) == is_cutting
+    expect (hazards.pages_to_clear(books, before) > 0.0) == is_cutting
+  }
+}
+
+test "the puzzle has the layout's problems, in any plan" (plan: Plan) { expect_agreement(plan) }
+
+test "the puzzle has the layout's problems, where areas are often cut" (sketch: Sketch) {
+  expect_agreement(sketch.plan())
+}
+
+type Tiny = Int where 1 <= it <= 6
+
+// With lengths of a few thousandths, edges often land exactly halfway between pixels.
+test "the puzzle rounds as the layout does" (sketch: Sketch, sizes: [Tiny; 7]) {
+  var plan = sketch.plan()
+  for edit volume in plan.volumes {
+    for edit story in volume.stories { story.pages = story.pages % 5 + 1 }
+  }
+
+  plan.binding = Binding {
+    section_pages: 2 * sizes[0],
+    front_pages: sizes[1] - 1,
+    entries_per_contents_page: sizes[2],
+    leaf_mm: Mm(0.001) * sizes[3],
+    covers_mm: Mm(0.001) * (sizes[4] - 1),
+    gap_mm: Mm(0.001) * (sizes[5] - 1),
+    spine_height_mm: Mm(0.02) * sizes[6],
+  }
+
+  expect_agreement(plan)
+}
+
+test "the puzzle agrees at each edge of a gap, of the head and of a title" {
+  for offset in -1..=1 {
+    var plan = three_volumes()
+    match each(0..5) {
+      0 => plan.picture.areas[0].left = 1220 + offset
+      1 => plan.picture.areas[0].width = 1480 + offset
+      2 => plan.picture.height = 10_000 + offset
+      3 => plan.picture.height = 11_000 + offset
+      else => plan.lettering.line_height_mm = Mm(8) + Mm(0.001) * offset
+    }
+
+    expect_agreement(plan)
+  }
+}
