@@ -38,6 +38,9 @@ pub type Puzzle {
   picture: plan.Picture,
   // By volume, and the longest first within each.
   pub readonly pieces: List<Piece>,
+  // The pages of the first so many pieces, and of the longest so many.
+  pages_of_first: List<Int>,
+  pages_of_longest: List<Int>,
   pub readonly bins: List<Bin>,
   // All the stories.
   pub readonly load: Load,
@@ -85,7 +88,23 @@ pub fn Puzzle.of(plan: Plan) -> Puzzle {
   }
 
   totals = totals_for_picture(plan).within(totals_to_hold(all, bins.size, plan.binding))
-  Puzzle { binding: plan.binding, picture: plan.picture, pieces, bins, load: all, totals }
+  pages = pieces.map(piece => piece.load.pages)
+  Puzzle {
+    binding: plan.binding,
+    picture: plan.picture,
+    pieces,
+    pages_of_first: running_totals(pages),
+    pages_of_longest: running_totals(pages.sorted().reversed()),
+    bins,
+    load: all,
+    totals,
+  }
+}
+
+fn running_totals(numbers: [Int]) -> List<Int> {
+  var totals: List<Int> = [0]
+  for index, number in numbers { totals.push(totals[index] + number) }
+  totals
 }
 
 // Far more sections than any shelf has.
@@ -154,6 +173,17 @@ pub fn Puzzle.sections(self, load: Load) -> Int {
   @printed_pages(load).ceil_div(@binding.section_pages)
 }
 
+// The sections that a book with this load could have, after so many pieces have left or arrived.
+// Only its own from position `first` on may leave. Not every count in between need be possible.
+pub fn Puzzle.reach(self, volume: Size, load: Load, first: Size, changes: Int) -> Span {
+  bin = @bins[volume]
+  from = first.clamp(bin.first, bin.end)
+  (leaving, arriving) = (min(changes, bin.end - from), min(changes, @pieces.size))
+  lost = Load { stories: leaving, pages: @pages_of_first[from + leaving] - @pages_of_first[from] }
+  gained = Load { stories: arriving, pages: @pages_of_longest[arriving] }
+  Span { low: @sections(load.minus(lost)), high: @sections(load.plus(gained)) }.within(bin.sections)
+}
+
 // The places along the shelf where a gap that began there would cut an area.
 pub type Hazards { binding: plan.Binding, places: Spans }
 
@@ -199,3 +229,6 @@ pub fn Puzzle.moves(self, solution: Solution) -> List<Move> {
 
   moves.sorted_by(move => (move.from.volume, move.from.row))
 }
+
+// Roughly how much work it is to look at every gap beside every area.
+pub fn Puzzle.shelf_work(self) -> Int { @bins.size * (2 + @picture.areas.size) }

@@ -102,3 +102,8 @@ pub fn Sketch.plan(self) -> Plan {
     volumes,
   }
 }
+
+const sample_plan: [u8] = embed "../sample/plan.json"
+
+// The set in sample/.
+pub fn sea_stories() -> Plan { Plan.from_json(sample_plan) }

@@ -1,0 +1,196 @@
+import random
+import ./layout { Layout }
+import ./plan { Area, Binding, Lettering, Mm, Picture, Story, Volume }
+import ./samples { sea_stories }
+import ./wording
+
+fn finished(plan: Plan) -> Outcome {
+  var search = Search(Frozen.of(plan))
+  search.advance(Int.max_value() / 2)
+  search.outcome()
+}
+
+// Returns the moves and the page counts of a search that finishes.
+fn found(plan: Plan) -> Text {
+  outcome = finished(plan)
+  :best(proposal) = outcome else return if outcome is :none_exists { "none" } else { "unfinished" }
+  moves = proposal.moves.map(move => {
+    title = plan.volumes[move.from.volume].stories[move.from.row].title
+    "{title} {move.from.volume + 1}>{move.to + 1}"
+  })
+
+  "{moves.join("; ")} for {proposal.pages}"
+}
+
+fn volume_of(title: Str, stories: [(Str, Int)]) -> Volume {
+  Volume { title, stories: stories.map(((name, pages)) => Story { title: name, pages }) }
+}
+
+test "three moves solve the sample" {
+  expect found(sea_stories())
+    == "Eight Bells 4>1; The Lamp Trimmer 4>3; Dead Reckoning 4>5 for [544, 608, 704, 192, 544]"
+}
+
+test "a pinned story stays where it is" {
+  var plan = sea_stories()
+  plan.volumes[3].stories[3].is_pinned = true
+  expect found(plan)
+    == "Salt Horse 2>4; The Grey Widow 3>5; Fast Fish, Loose Fish 3>5 for [480, 576, 192, 608, 704]"
+}
+
+test "a higher fewest takes more moves, and then can't be met" {
+  var plan = sea_stories()
+  plan.binding.fewest_pages = 224
+  expect found(plan)
+    == "The Try-Works 3>1; St Elmo's Fire 4>5; Dead Reckoning 4>3; Middle Watch 4>5"
+      + " for [576, 608, 672, 224, 512]"
+  plan.binding.fewest_pages = 256
+  expect found(plan) == "none"
+}
+
+test "a story that arrives may need another page of contents" {
+  var plan = Plan {
+    title: "Set",
+    binding: Binding { covers_mm: 14, most_pages: 32 },
+    picture: Picture { height: 20_000 },
+    volumes: [volume_of("One", [("A", 21), ("B", 5)]), volume_of("Two", [("C", 9), ("D", 9)])],
+  }
+
+  expect found(plan) == "B 1>2 for [32, 32]"
+  plan.binding.entries_per_contents_page = 1
+  expect found(plan) == "none"
+}
+
+test "no volume is emptied, even if that would clear the problems" {
+  area = Area { name: "Moon", left: 1200, top: 5000, width: 600, height: 600 }
+  plan = Plan {
+    title: "Set",
+    binding: Binding { covers_mm: 14 },
+    picture: Picture { height: 13_000, areas: [area] },
+    volumes: [volume_of("One", [("A", 100)]), volume_of("Two", [("B", 200)])],
+  }
+
+  expect found(plan) == "none"
+  for from in 0..2 {
+    var by_hand = copy plan
+    by_hand.move_story(plan.Place { volume: from }, plan.Place { volume: 1 - from })
+    expect is_clear(by_hand)
+  }
+}
+
+fn is_clear(plan: Plan) -> Bool { wording.problems(Layout.of(plan)).is_empty() }
+
+// How the ticket ranks an arrangement: by the stories moved, the difference in pages between the
+// thickest and thinnest books, and the length of the moved stories.
+type Rank = (Int, Int, Int)
+
+// Lays out every way of sharing the unpinned stories, and returns the best rank of those that are
+// clear.
+fn best_rank_of_all(plan: Plan) -> Rank? {
+  count = plan.volumes.size
+  unpinned = plan.volumes.sum(volume => volume.stories.count(story => not story.is_pinned))
+  var ranks = List<Rank>()
+  for way in 0..count.pow(unpinned) {
+    var trial = plan, choices = way, moved = List<Int>()
+    for edit volume in trial.volumes { volume.stories.clear() }
+    for home, volume in plan.volumes {
+      for story in volume.stories {
+        to = if story.is_pinned { home } else { choices % count }
+        if not story.is_pinned { choices /= count }
+        if to != home { moved.push(story.pages) }
+        trial.volumes[to].stories.push(story)
+      }
+    }
+
+    is_emptied = any i in 0..count {
+      trial.volumes[i].stories.is_empty() and not plan.volumes[i].stories.is_empty()
+    }
+
+    if not is_emptied and is_clear(trial) {
+      pages = Layout.of(trial).books.map(book => book.pages.total).sorted()
+      ranks.push((moved.size, pages[count - 1] - pages[0], moved.sum()))
+    }
+  }
+
+  ranks.min()
+}
+
+fn rank_of(proposal: Proposal) -> Rank {
+  pages = proposal.pages.sorted()
+  moved = proposal.moves.map(move => {
+    Int(proposal.before.volumes[move.from.volume].stories[move.from.row].pages)
+  })
+
+  (moved.size, pages[pages.size - 1] - pages[0], moved.sum())
+}
+
+// A set that's small enough to try every way, in which any kind of problem may stand in the way.
+// A generated Plan hardly ever has a solution.
+fn small_set(edit rng: random.Rng) -> Plan {
+  books = if rng.chance(0.05) { 1 } else { rng.between(2, 4) }
+  stories = (if books == 4 { 5 } else if books == 3 { 6 } else { 9 }) - rng.below(2)
+  longest = if rng.chance(0.3) { 4 } else { 40 }
+  var volumes = List.filled_by(books, _ => Volume {
+    title: if rng.chance(0.2) {
+      "Two Lines of Lettering Are Needed for So Long a Title"
+    } else {
+      "One"
+    },
+  })
+
+  for _ in 0..stories {
+    story = Story { title: "Tale", pages: rng.between(1, longest), is_pinned: rng.chance(0.15) }
+    volumes[rng.below(books)].stories.push(story)
+  }
+
+  areas = List.filled_by(rng.below(4), _ => Area {
+    name: "Area",
+    left: rng.below(80),
+    top: rng.below(400),
+    width: rng.between(1, 20),
+    height: 1,
+  })
+
+  average = 8 + volumes.sum(volume => volume.stories.sum(story => Int(story.pages))) / books
+  var plan = Plan {
+    title: "Set",
+    binding: Binding {
+      section_pages: 2 * rng.between(1, 6),
+      front_pages: rng.below(4),
+      entries_per_contents_page: rng.between(1, 3),
+      leaf_mm: 1,
+      covers_mm: Mm(rng.below(3)),
+      gap_mm: Mm(rng.below(3)),
+      fewest_pages: if rng.chance(0.4) { plan.Count(average - rng.below(8)) } else { none },
+      most_pages: if rng.chance(0.4) { plan.Count(average + rng.below(16)) } else { none },
+    },
+    lettering: Lettering { line_height_mm: Mm(longest / 8 + 1), side_margin_mm: 0 },
+    picture: Picture { width: 100, height: 10_000, areas },
+    volumes,
+  }
+
+  // The head of the spines is near the top of the picture, so that moves can take it either way.
+  rows = 10_000 - Layout.of(plan).shelf.top_row
+  height = max(rows + rng.between(-rows / 20, rows / 8), 1)
+  plan.picture = Picture {
+    width: 100,
+    height,
+    areas: areas.map(area => Area { ..area, top: area.top * height / 400 }),
+  }
+
+  plan
+}
+
+test "the search agrees with trying every way" (seed: u64) {
+  var rng = random.new(seed)
+  for _ in 0..5 { expect_the_best(small_set(edit rng)) }
+}
+
+fn expect_the_best(plan: Plan) {
+  if is_clear(plan) { return }
+  match finished(plan) {
+    :best(proposal) => expect best_rank_of_all(plan) == rank_of(proposal)
+    :none_exists => expect best_rank_of_all(plan) is none
+    :best_so_far(_) | :none_so_far => panic("it didn't finish")
+  }
+}
