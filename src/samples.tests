@@ -107,3 +107,25 @@ const sample_plan: [u8] = embed "../sample/plan.json"
 
 // The set in sample/.
 pub fn sea_stories() -> Plan { Plan.from_json(sample_plan) }
+
+// Ten volumes of twelve stories, with six areas that are all cut.
+pub fn ten_books() -> Plan {
+  volumes = List.filled_by(10, i => Volume {
+    title: "Book {i + 1}",
+    stories: List.filled_by(12, row => {
+      number = 12 * i + row + 1
+      Story { title: "Story {number}", pages: 10 + 37 * number % 71 }
+    }),
+  })
+
+  areas = [450, 1050, 2250, 2850, 4050, 5250].map(left => {
+    Area { name: "At {left}", left, top: 1000, width: 300, height: 300 }
+  })
+
+  Plan {
+    title: "Ten Books",
+    binding: Binding { fewest_pages: 320, most_pages: 800 },
+    picture: Picture { width: 6000, height: 3600, areas },
+    volumes,
+  }
+}

@@ -1,5 +1,8 @@
 // Looks for the best arrangement that has no problems. It works a little at a time and never reads
 // the clock, so it can be stopped at any point, and always takes the same course.
+//
+// Two searches take turns, and share the best solution so far. Only the thorough one can finish.
+import ./annealing { Annealing }
 import ./plan { Plan }
 import ./proposal { Proposal }
 import ./puzzle { Puzzle, Solution }
@@ -9,6 +12,9 @@ pub type Search {
   plan: Frozen<Plan>,
   puzzle: Frozen<Puzzle>,
   thorough: Thorough,
+  annealing: Annealing,
+  // How much more work the thorough search has done than the annealing. They take equal shares.
+  lead: Int = 0,
   best: Solution? = none,
 }
 
@@ -17,7 +23,12 @@ pub type Outcome = best(Proposal) | best_so_far(Proposal) | none_exists | none_s
 // The plan has to have a problem.
 pub fn Search.new(take plan: Frozen<Plan>) -> Search {
   puzzle = Puzzle.of(plan)
-  Search { plan, thorough: Thorough(puzzle), puzzle: Frozen.of(puzzle) }
+  Search {
+    plan,
+    thorough: Thorough(puzzle),
+    annealing: Annealing(puzzle),
+    puzzle: Frozen.of(puzzle),
+  }
 }
 
 pub fn Search.is_finished(self) -> Bool { @thorough.is_finished(@puzzle, @best) }
@@ -25,7 +36,15 @@ pub fn Search.is_finished(self) -> Bool { @thorough.is_finished(@puzzle, @best) 
 // A unit of work takes some tens of nanoseconds.
 pub fn Search.advance(edit self, work: Int) {
   var done = 0
-  while done < work and not @is_finished() { done += @thorough.step(@puzzle, edit @best) }
+  while done < work and not @is_finished() {
+    if @lead > 0 and not @puzzle.pieces.is_empty() {
+      spent = @annealing.step(@puzzle, edit @best)
+      (done, @lead) = (done + spent, @lead - spent)
+    } else {
+      spent = @thorough.step(@puzzle, edit @best)
+      (done, @lead) = (done + spent, @lead + spent)
+    }
+  }
 }
 
 pub fn Search.outcome(self) -> Outcome {

@@ -1,7 +1,7 @@
 import random
 import ./layout { Layout }
 import ./plan { Area, Binding, Lettering, Mm, Picture, Story, Volume }
-import ./samples { sea_stories }
+import ./samples { sea_stories, ten_books }
 import ./wording
 
 fn finished(plan: Plan) -> Outcome {
@@ -188,9 +188,110 @@ test "the search agrees with trying every way" (seed: u64) {
 
 fn expect_the_best(plan: Plan) {
   if is_clear(plan) { return }
-  match finished(plan) {
-    :best(proposal) => expect best_rank_of_all(plan) == rank_of(proposal)
-    :none_exists => expect best_rank_of_all(plan) is none
+  best = best_rank_of_all(plan)
+  expect final_rank(finished(plan)) == best
+
+  // In so small a set, the annealing would make up for any arrangement that this missed.
+  expect final_rank(without_annealing(plan, Int.max_value())) == best
+}
+
+fn final_rank(outcome: Outcome) -> Rank? {
+  match outcome {
+    :best(proposal) => rank_of(proposal)
+    :none_exists => none
     :best_so_far(_) | :none_so_far => panic("it didn't finish")
   }
+}
+
+fn without_annealing(plan: Plan, steps: Int) -> Outcome {
+  var search = Search(Frozen.of(plan))
+  for _ in 0..steps {
+    if search.is_finished() { break }
+    _ = search.thorough.step(search.puzzle, edit search.best)
+  }
+
+  search.outcome()
+}
+
+type SampleLimit = Int where 600 <= it <= 800
+
+test "in a set that's too large to try every way, annealing never beats a finished search" (
+  pins: [u8; 27],
+  most: SampleLimit,
+) {
+  var plan = sea_stories(), number = 0
+  plan.binding.most_pages = plan.Count(most)
+  for edit volume in plan.volumes {
+    for edit story in volume.stories {
+      story.is_pinned = pins[number] % 2 == 1
+      number += 1
+    }
+  }
+
+  // Not every search can finish in the time that a test has.
+  outcome = without_annealing(plan, 100_000)
+  if outcome is :best_so_far(_) | :none_so_far { return }
+
+  best = final_rank(outcome)
+  var search = Search(Frozen.of(plan))
+  if search.puzzle.pieces.is_empty() { return }
+  for _ in 0..5000 { _ = search.annealing.step(search.puzzle, edit search.best) }
+  if search.outcome() is :best_so_far(proposal) {
+    expect best is some(rank) and rank <= rank_of(proposal)
+  }
+}
+
+// Returns how many moves are proposed after this much work. The program does some 500 million.
+fn moves_after(work: Int, plan: Plan) -> Int? {
+  var search = Search(Frozen.of(plan))
+  search.advance(work)
+  match search.outcome() {
+    :best(proposal) | :best_so_far(proposal) => proposal.moves.size
+    :none_exists | :none_so_far => none
+  }
+}
+
+test "ten volumes of twelve stories soon get a proposal" {
+  var plan = ten_books()
+  layout = Layout.of(plan)
+  expect layout.shelf.width == 376 and wording.problems(layout) == ["6 areas cut"]
+  expect moves_after(2_000_000, plan) is some(moves) and moves <= 6
+
+  // Here the nearer side of each area is often the wrong one.
+  stories = plan.volumes.flat_map(volume => volume.stories)
+  for edit volume in plan.volumes { volume.stories.clear() }
+  plan.volumes[0].stories = stories
+  expect moves_after(2_000_000, plan) is not none
+}
+
+test "a story that's too long for any book is seen to be hopeless at once" {
+  var plan = ten_books()
+  plan.picture.areas.clear()
+  plan.volumes[4].stories[0].pages = 795
+  var search = Search(Frozen.of(plan))
+  expect search.outcome() is :none_exists
+
+  plan.volumes[4].stories[0].pages = 794
+  expect moves_after(2_000_000, plan) is not none
+}
+
+test "a tie falls the same way, however the work is divided" {
+  stories = List.filled_by(8, i => Story { title: "Tale {i}", pages: 30 + i % 2 })
+  volumes = [Volume { title: "A", stories }] + List.filled(3, volume_of("B", [("Poem", 30)]))
+  plan = Plan {
+    title: "Set",
+    binding: Binding { covers_mm: 14, most_pages: 160 },
+    picture: Picture { height: 20_000 },
+    volumes,
+  }
+
+  var search = Search(Frozen.of(plan))
+  work = each(1, 77, 5000)
+  while not search.is_finished() { search.advance(work) }
+  (:best(one), :best(other)) = (search.outcome(), finished(plan)) else panic("none was found")
+  expect one.moves == other.moves
+}
+
+test "a search of any plan can be begun and stopped" (plan: Plan) {
+  if not is_clear(plan) { _ = moves_after(5000, plan) }
 }

@@ -80,9 +80,9 @@ pub fn Thorough.step(edit self, puzzle: Puzzle, edit best: Solution?) -> Int {
     return puzzle.shelf_work()
   }
 
-  outlook = @outlook else panic("the branches have no outlook")
+  outlook = copy @outlook else panic("the branches have no outlook")
   if outlook.value.depth() < 2 * @moves {
-    var deeper = outlook.value
+    var deeper = copy outlook.value
     deeper.deepen(puzzle)
     @outlook = Frozen.of(deeper)
     return puzzle.shelf_work() * (1 + deeper.depth())
