@@ -47,10 +47,7 @@ fn starts_for(sections: Span, ends: Spans) -> List<Span> {
 
 // Whether any thicknesses at all would clear the problems, however many moves they took.
 pub fn Outlook.has_hope(self, puzzle: Puzzle) -> Bool {
-  starts = @starts((volume, ends) => {
-    starts_for(puzzle.reach(volume, puzzle.bins[volume].load, 0, puzzle.pieces.size), ends)
-  })
-
+  starts = @starts((volume, ends) => starts_for(puzzle.reach_on_shelf(volume, @total), ends))
   starts[0].meet(Span { low: 0, high: 0 })
 }
 

@@ -41,6 +41,8 @@ pub type Puzzle {
   // The pages of the first so many pieces, and of the longest so many.
   pages_of_first: List<Int>,
   pages_of_longest: List<Int>,
+  // This has the leaves that any choice of pieces would add up to, and may have more.
+  sums: Spans,
   pub readonly bins: List<Bin>,
   // All the stories.
   pub readonly load: Load,
@@ -89,12 +91,14 @@ pub fn Puzzle.of(plan: Plan) -> Puzzle {
 
   totals = totals_for_picture(plan).within(totals_to_hold(all, bins.size, plan.binding))
   pages = pieces.map(piece => piece.load.pages)
+  shortest_first = pages.sorted()
   Puzzle {
     binding: plan.binding,
     picture: plan.picture,
     pieces,
     pages_of_first: running_totals(pages),
-    pages_of_longest: running_totals(pages.sorted().reversed()),
+    pages_of_longest: running_totals(shortest_first.reversed()),
+    sums: possible_sums(shortest_first.map(count => count / 2)),
     bins,
     load: all,
     totals,
@@ -107,7 +111,29 @@ fn running_totals(numbers: [Int]) -> List<Int> {
   totals
 }
 
-// Far more sections than any shelf has.
+// Only the small sums are few and far between, so beyond this many numbers, or this many runs of
+// their sums, any sum is taken to be possible.
+const exact_sums = 64
+
+// The numbers have to be sorted.
+fn possible_sums(numbers: [Int]) -> Spans {
+  var sums = Spans.of([Span { low: 0, high: 0 }])
+  for index, number in numbers {
+    if index == exact_sums {
+      return Spans.of(sums.runs + [Span { low: number, high: no_limit }])
+    }
+
+    shifted = sums.runs.map(run => Span { low: run.low + number, high: run.high + number })
+    sums = Spans.of(sums.runs + shifted)
+    if sums.runs.get(exact_sums) is some(run) {
+      sums = Spans.of(sums.runs + [Span { low: run.low, high: no_limit }])
+    }
+  }
+
+  sums
+}
+
+// Far more sections or leaves than any shelf has.
 const no_limit = 1 << 60
 
 fn section_width(binding: plan.Binding) -> Int {
@@ -182,6 +208,27 @@ pub fn Puzzle.reach(self, volume: Size, load: Load, first: Size, changes: Int) -
   lost = Load { stories: leaving, pages: @pages_of_first[from + leaving] - @pages_of_first[from] }
   gained = Load { stories: arriving, pages: @pages_of_longest[arriving] }
   Span { low: @sections(load.minus(lost)), high: @sections(load.plus(gained)) }.within(bin.sections)
+}
+
+// The sections that a book could have on a shelf of `total`, whatever is moved. It's thicker than
+// its pins alone would make it, if the shelf has too few pages to spare for what it can't fill.
+pub fn Puzzle.reach_on_shelf(self, volume: Size, total: Int) -> Span {
+  (bin, section) = (@bins[volume], @binding.section_pages)
+  bare = @printed_pages(Load {})
+  spare = total * section - @bins.size * bare - @load.pages
+  least = Int(bin.load.stories > 0 and bin.pinned.stories == 0)
+  widest = @reach(volume, bin.load, 0, @pieces.size)
+  for run in @sums.runs {
+    if run.high < least { continue }
+    sections = widest.within(Span {
+      low: (bare + bin.pinned.pages + 2 * run.low).ceil_div(section),
+      high: (bare + bin.pinned.pages + 2 * run.high + spare) / section,
+    })
+
+    if not sections.is_empty() { return Span { ..widest, low: sections.low } }
+  }
+
+  Span { low: 1, high: 0 }
 }
 
 // The places along the shelf where a gap that began there would cut an area.

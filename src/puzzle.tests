@@ -14,6 +14,11 @@ fn expect_agreement(plan: Plan) {
   expect (puzzle.totals.distance(sections.sum()) == 0)
     == (layout.shelf.top_row >= 0 and not layout.cuts.any(cuts => cuts.is_trimmed))
 
+  for index, bin in puzzle.bins {
+    expect puzzle.reach_on_shelf(index, sections.sum()).distance(sections[index]) == 0
+      or bin.sections.distance(sections[index]) > 0
+  }
+
   hazards = puzzle.hazards(sections.sum())
   for books in 1..sections.size {
     before = sections[..books].sum()
@@ -64,4 +69,11 @@ test "the puzzle agrees at each edge of a gap, of the head and of a title" {
 
     expect_agreement(plan)
   }
+}
+
+test "every sum of some of the numbers is possible" (numbers: List<(u16, Bool)>, copies: Tiny) {
+  all = List.filled(copies, numbers).flat_map(some_more => some_more)
+  sum = all.sum(((number, is_chosen)) => if is_chosen { Int(number) } else { 0 })
+  sums = possible_sums(all.map(((number, _)) => Int(number)).sorted())
+  expect sums.meet(Span { low: sum, high: sum })
 }

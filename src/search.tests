@@ -275,6 +275,17 @@ test "a story that's too long for any book is seen to be hopeless at once" {
   expect moves_after(2_000_000, plan) is not none
 }
 
+// Only one set of thicknesses has no problems, and it needs 6 or 8 more pages in volume 4.
+test "a book that no stories can fill is seen to be hopeless at once" {
+  var plan = sea_stories()
+  plan.binding.most_pages = 634
+  for (volume, row) in [(0, 4), (1, 0), (1, 1), (2, 0), (3, 0), (3, 2), (4, 0), (1, 2)] {
+    plan.volumes[volume].stories[row].is_pinned = true
+  }
+
+  expect without_annealing(plan, 20) is :none_exists
+}
+
 test "a tie falls the same way, however the work is divided" {
   stories = List.filled_by(8, i => Story { title: "Tale {i}", pages: 30 + i % 2 })
   volumes = [Volume { title: "A", stories }] + List.filled(3, volume_of("B", [("Poem", 30)]))
