@@ -104,13 +104,16 @@ pub fn Annealing.step(edit self, puzzle: Puzzle, edit best: Solution?) -> Int {
   (moves_before, trouble_before) = (@shelf.moves, @shelf.trouble else @trouble(puzzle))
   (one, other) = (@rng.below(pieces), @rng.below(pieces))
   is_swap = @rng.chance(0.6)
-  (from, to) = (@shelf.volumes[one], if is_swap { @shelf.volumes[other] } else { @rng.below(books) })
+  (from, to) =
+    (@shelf.volumes[one], if is_swap { @shelf.volumes[other] } else { @rng.below(books) })
   @shelf.send(one, to, puzzle)
   if is_swap { @shelf.send(other, from, puzzle) }
 
   trouble = @trouble(puzzle)
   is_best = trouble == 0.0 and not (best is some(known) and known.cost <= @shelf.cost())
-  if is_best { best = Solution { volumes: @shelf.volumes, cost: @shelf.cost() } }
+  if is_best {
+    best = Solution { volumes: @shelf.volumes, cost: @shelf.cost() }
+  }
 
   if @accepts(@shelf.moves - moves_before, trouble - trouble_before, puzzle) {
     @shelf.trouble = trouble
@@ -132,6 +135,9 @@ fn Annealing.accepts(edit self, more_moves: Int, more_trouble: F64, puzzle: Puzz
 
   // At this temperature, only a story or two at a time stray from home for no reason.
   var temperature = 1.0 / F64(1 + puzzle.pieces.size * puzzle.bins.size).ln()
-  if @is_hot { temperature *= first_heat.pow(max(1.0 - progress / hot_part, 0.0)) }
+  if @is_hot {
+    temperature *= first_heat.pow(max(1.0 - progress / hot_part, 0.0))
+  }
+
   @rng.float() < (-rise / temperature).exp()
 }

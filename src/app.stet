@@ -1,14 +1,31 @@
 // The state of the interface, and what the designer can do to it.
 import ./artwork { Artwork }
 import ./forms { Form, Subject }
+import ./layout { Layout }
 import ./plan { Place, Plan, Story }
+import ./proposal { Proposal }
+import ./search { Search }
+import ./wording
+
+// A search has to end within ten seconds, and a huge set needs some of those to draw the answer.
+const search_time = 8s
+
+// About a hundredth of a second, so that keys and signals don't have to wait.
+const work_per_turn = 500_000
 
 // What undo goes back to.
 data Version { plan: Frozen<Plan>, cursor: Place, area: Size }
 
 pub type Focus = stories | areas
 
-pub type Dialog = help | confirm_quit | confirm_overwrite | form(Form)
+pub type Dialog =
+  | help
+  | confirm_quit
+  | confirm_overwrite
+  | form(Form)
+  | searching(Frozen<Search>, deadline: Duration)
+  | proposal(Frozen<Proposal>, is_best: Bool)
+
 pub type Notice = done(Text) | warning(Text) | failed(Text)
 
 pub data App {
@@ -193,6 +210,51 @@ pub fn App.remove_area(edit self) {
   area = changed.picture.areas.remove(@area)
   @change_to(changed)
   @notice = :done("Removed {area.name}. Press u to undo.")
+}
+
+// `now` is how long the program has been running.
+pub fn App.start_search(edit self, now: Duration) {
+  if wording.problems(Layout.of(@plan)).is_empty() {
+    @notice = :done("There's nothing to move.")
+  } else {
+    @dialog = :searching(Frozen.of(Search(@plan)), now + search_time)
+  }
+}
+
+pub fn App.continue_search(edit self, now: Duration) {
+  some(:searching(earlier, deadline)) = @dialog else return
+  if now >= deadline { return @stop_search() }
+
+  var search = copy earlier.value
+  search.advance(work_per_turn)
+  is_finished = search.is_finished()
+  @dialog = :searching(Frozen.of(search), deadline)
+  if is_finished { @stop_search() }
+}
+
+// Shows what the search has found.
+pub fn App.stop_search(edit self) {
+  some(:searching(search, _)) = @dialog else return
+  outcome = search.value.outcome()
+  @dialog = none
+  match take outcome {
+    :best(proposal) => @dialog = :proposal(Frozen.of(proposal), true)
+    :best_so_far(proposal) => @dialog = :proposal(Frozen.of(proposal), false)
+    :none_exists => @notice = :failed("Looked for an arrangement with no problems: none exists.")
+    :none_so_far => {
+      @notice = :warning("Looked for an arrangement with no problems: none found in time.")
+    }
+  }
+}
+
+// The cursor stays on its story, wherever that goes.
+pub fn App.apply(edit self, proposal: Proposal) {
+  require proposal.before == @plan.value
+
+  cursor = proposal.new_place(@cursor)
+  @dialog = none
+  @change_to(proposal.after)
+  @cursor = cursor
 }
 
 fn App.version(self) -> Version {

@@ -129,3 +129,13 @@ pub fn ten_books() -> Plan {
     volumes,
   }
 }
+
+// The same, with every story in the first volume. A search soon finds an arrangement, and never
+// finishes.
+pub fn one_heap() -> Plan {
+  var plan = ten_books()
+  stories = plan.volumes.flat_map(volume => volume.stories)
+  for edit volume in plan.volumes { volume.stories.clear() }
+  plan.volumes[0].stories = stories
+  plan
+}

@@ -1,7 +1,7 @@
 import random
 import ./layout { Layout }
 import ./plan { Area, Binding, Lettering, Mm, Picture, Story, Volume }
-import ./samples { sea_stories, ten_books }
+import ./samples { one_heap, sea_stories, ten_books }
 import ./wording
 
 fn finished(plan: Plan) -> Outcome {
@@ -252,16 +252,13 @@ fn moves_after(work: Int, plan: Plan) -> Int? {
 }
 
 test "ten volumes of twelve stories soon get a proposal" {
-  var plan = ten_books()
+  plan = ten_books()
   layout = Layout.of(plan)
   expect layout.shelf.width == 376 and wording.problems(layout) == ["6 areas cut"]
   expect moves_after(2_000_000, plan) is some(moves) and moves <= 6
 
   // Here the nearer side of each area is often the wrong one.
-  stories = plan.volumes.flat_map(volume => volume.stories)
-  for edit volume in plan.volumes { volume.stories.clear() }
-  plan.volumes[0].stories = stories
-  expect moves_after(2_000_000, plan) is not none
+  expect moves_after(2_000_000, one_heap()) is not none
 }
 
 test "a story that's too long for any book is seen to be hopeless at once" {

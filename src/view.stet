@@ -9,6 +9,7 @@ import ./forms { Form }
 import ./lanes
 import ./layout { Layout }
 import ./preview
+import ./proposal { Proposal }
 import ./wording
 
 table Direction | arrow: Key | letter: Char | capital: Char | lanes: Int | rows: Int {
@@ -20,8 +21,8 @@ table Direction | arrow: Key | letter: Char | capital: Char | lanes: Int | rows:
 
 // Wider gaps wouldn't leave room for them all in 80 columns.
 table key_hint(focus: Focus) -> Str {
-  :stories => "Shift+←↑↓→ move·a add·e edit·p pin·Tab areas·v shelf·s save·? help·q quit"
-  :areas   => "↑↓ select·a add·e edit·x remove·Tab stories·s save·? help·q quit"
+  :stories => "Shift+←↑↓→ move·a add·e edit·p pin·f find·Tab areas·v shelf·s save·? help·q quit"
+  :areas   => "↑↓ select·a add·e edit·x remove·f find·Tab stories·s save·? help·q quit"
 }
 
 const warning = Style { color: :yellow }
@@ -30,10 +31,11 @@ const help = """
   ← ↑ ↓ →  h j k l       select a story
   Shift+arrow  H J K L   move it to another volume, or up or down
   p                      pin it to its volume (◆), or unpin it
+  f                      find moves that leave no problems
   Tab                    go to the protected areas, and back
   a  e  x                add, edit or remove a story or an area
   n  t  X                add, retitle or remove a volume
-  o                      options: picture, paper and lettering
+  o                      options: picture, paper, lettering, limits
   v                      fill the screen with the shelf, and back
   u  r                   undo, redo
   s                      save the plan, contents and measurements
@@ -86,6 +88,7 @@ fn show_at_size(edit app: App, folder: Path, columns: Size, rows: Size) {
   if ui.is_pressed(:tab) { app.switch_focus() }
   if ui.is_pressed(:char('v')) { app.is_shelf_large = not app.is_shelf_large }
   if ui.is_pressed(:char('o')) { app.open_form(:options) }
+  if ui.is_pressed(:char('f')) { app.start_search(ui.elapsed()) }
   if ui.is_pressed(:char('?')) { app.dialog = :help }
   if ui.is_pressed(:char('u')) { app.undo() }
   if ui.is_pressed(:char('r')) { app.redo() }
@@ -95,11 +98,14 @@ fn show_at_size(edit app: App, folder: Path, columns: Size, rows: Size) {
     if needs_saving { app.dialog = :confirm_quit } else { ui.quit() }
   }
 
+  room = dialog_rows(rows, heading_rows)
   match app.dialog {
     some(:help) => help_dialog(edit app)
     some(:confirm_quit) => quit_dialog(edit app, folder)
     some(:confirm_overwrite) => overwrite_dialog(edit app, folder)
-    some(:form(form)) => form_dialog(edit app, form, dialog_rows(rows, heading_rows))
+    some(:form(form)) => form_dialog(edit app, form, room)
+    some(:searching(_, _)) => search_dialog(edit app)
+    some(:proposal(proposal, is_best)) => proposal_dialog(edit app, copy proposal, is_best, room)
     none => {}
   }
 }
@@ -170,6 +176,40 @@ fn form_dialog(edit app: App, take form: Form, rows: Size) {
       }
     }
 
+    if ui.is_pressed(:escape) { app.dialog = none }
+  })
+}
+
+// The search takes its turns between events, so Ctrl-C and signals are handled as at any other
+// time.
+fn search_dialog(edit app: App) {
+  ui.dialog("search", "Searching", width: :fixed(60), () => {
+    ui.label("Looking for an arrangement…")
+    ui.label("Esc stop", style: Style { dim: true })
+    if ui.every("turn", 5ms) { app.continue_search(ui.elapsed()) }
+    if ui.is_pressed(:escape) { app.stop_search() }
+  })
+}
+
+fn proposal_dialog(edit app: App, proposal: Frozen<Proposal>, is_best: Bool, rows: Size) {
+  moves = proposal.moves
+  doubt = if is_best { "" } else { " (may not be the best)" }
+  title = "Move {moves.size.with_noun("story", "stories")}{doubt}"
+  ui.dialog("proposal", title, width: :fixed(64), height: :at_most(rows), () => {
+    ui.scroll_list("lines", moves.size + proposal.pages.size, height: :fit, line => {
+      if moves.get(line) is some(move) {
+        story = proposal.before.volumes[move.from.volume].stories[move.from.row]
+        ui.text("{story.title} from {move.from.volume + 1} to {move.to + 1}", style: Style {
+          bold: true,
+        })
+      } else {
+        volume = line - moves.size
+        ui.label("Volume {volume + 1}: {proposal.pages[volume]} pages")
+      }
+    })
+
+    ui.label("Enter apply  ↑↓ scroll  Esc cancel", style: Style { dim: true })
+    if ui.is_pressed(:enter) { app.apply(proposal) }
     if ui.is_pressed(:escape) { app.dialog = none }
   })
 }

@@ -2,7 +2,7 @@
 import system { FakeDisk }
 import ./artwork { Artwork }
 import ./plan { Area, Plan, Story, Volume }
-import ./samples { Sketch, every_kind_of_cut, three_volumes }
+import ./samples { Sketch, every_kind_of_cut, one_heap, sea_stories, ten_books, three_volumes }
 
 with Fs, Disk, FileInfo, FileControl = FakeDisk.new()
 
@@ -711,5 +711,73 @@ test "no keys put the selection outside the plan" (choices: List<u8>) {
 
 test "? lists the keys" {
   expect after_typing("?").text().contains("undo, redo")
+  expect after_typing("?").text().contains(each("or unpin it", "find moves that leave no problems"))
   expect not after_typing("?" + each(escape, "?", "q")).text().contains("undo, redo")
+}
+
+test "the key hints name the keys for pinning and finding" {
+  expect row_of(after_typing(""), -1).contains("p pin·f find")
+  expect row_of(after_typing("\t"), -1).contains("f find")
+}
+
+// Lets a search take so many turns.
+fn Screen.wait(edit self, turns: Int) -> tui.Frame {
+  for _ in 0..turns {
+    @session.advance(5ms)
+    _ = @press("")
+  }
+
+  @press("")
+}
+
+test "the screen says that it's searching, and keys that are typed meanwhile change nothing" {
+  var screen = Screen(sea_stories())
+  expect screen.press(each("f", "\tf", "vf") + "\rLxsq").text().contains("Searching")
+  expect screen.wait(5).text().contains("Move 3 stories ─")
+  expect screen.app.plan.value == sea_stories() and not io.exists("set/plan.json")
+}
+
+test "a search that's stopped, or runs out of time, proposes the best so far and says so" {
+  var screen = Screen(one_heap())
+  _ = screen.press("f")
+  expect screen.wait(3).text().contains("Searching")
+  is_stopped = each(false, true)
+  if not is_stopped { screen.session.advance(9s) }
+  expect screen.press(if is_stopped { escape } else { "" }).text().contains("may not be the best")
+
+  expect not screen.press("").text().contains("Volume 10: ")
+  expect screen.press(end).text().contains("Volume 10: ")
+  expect row_of(screen.press("\r"), 0).ends_with("✓ no problems")
+}
+
+test "a search that's stopped with nothing doesn't say that none exists" {
+  var screen = Screen(ten_books())
+  _ = screen.press("f")
+  is_stopped = each(false, true)
+  if not is_stopped { screen.session.advance(9s) }
+  frame = screen.press(if is_stopped { escape } else { "" })
+  expect row_of(frame, -2).ends_with("none found in time.") and screen.app.dialog is none
+}
+
+test "a proposal shows all of a long title, and hides no warning" {
+  var plan = sea_stories()
+  plan.volumes[3].stories[0].title = "Eight Bells ".repeat(200) + "Again"
+  var screen = Screen(plan)
+  screen.app.artwork = blank_artwork(150, 150)
+  _ = screen.press("f")
+  text = screen.wait(5).text()
+  expect text.contains("✗ 1 area cut, 1 title too big") and text.contains("3000×2200.")
+  expect screen.press(end).text().contains("Again from 4 to 1")
+}
+
+test "after a proposal is applied, the same story is selected" {
+  var screen = Screen(sea_stories())
+  _ = screen.press("l".repeat(each(0, 3)) + "j".repeat(each(0..6)) + "f")
+  cursor = screen.app.cursor
+  _ = screen.wait(5)
+  title = sea_stories().volumes[cursor.volume].stories[cursor.row].title
+  expect row_of(screen.press("\r"), -2).starts_with("{title}: ")
+  expect screen.app.has_unsaved_changes()
+  _ = screen.press("u")
+  expect screen.app.cursor == cursor and screen.app.plan.value == sea_stories()
 }

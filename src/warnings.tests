@@ -12,10 +12,10 @@ import ./samples { three_volumes }
 const sample_plan: [u8] = embed "../sample/plan.json"
 const sample_picture: [u8] = embed "../sample/picture.ppm"
 
-const escape = "\x1b"
-const ctrl_c = "\x03"
+pub const escape = "\x1b"
+pub const ctrl_c = "\x03"
 
-fn in_sample(scene: fn()) {
+pub fn in_sample(scene: fn()) {
   scenarios.run(main.main, autostart: false, () => {
     write_file("set/plan.json", sample_plan)
     write_file("set/picture.ppm", sample_picture)
@@ -23,10 +23,10 @@ fn in_sample(scene: fn()) {
   })
 }
 
-fn start() -> HostProcess { scenarios.start_command("set", has_terminal: true) }
+pub fn start() -> HostProcess { scenarios.start_command("set", has_terminal: true) }
 
 // Returns what the screen shows after these keys.
-fn press(program: HostProcess, keys: Str) -> Text {
+pub fn press(program: HostProcess, keys: Str) -> Text {
   program.type_text(keys)
   scenarios.wait(1s)
   var pane = tui.Pane.new(80, 24, 0)
@@ -34,15 +34,15 @@ fn press(program: HostProcess, keys: Str) -> Text {
   pane.frame(0).text()
 }
 
-fn heading(screen: Str) -> Str { screen.cut('\n').0 }
+pub fn heading(screen: Str) -> Str { screen.cut('\n').0 }
 
 // Types the keys, and returns the exit code, or none if the program is still running.
-fn exit_after(program: HostProcess, keys: Str) -> Int? {
+pub fn exit_after(program: HostProcess, keys: Str) -> Int? {
   program.type_text(keys)
   program.wait_for_exit(1s)
 }
 
-fn text_of(path: Str) -> Text { read_file(path) else panic("there's no {path}") }
+pub fn text_of(path: Str) -> Text { read_file(path) else panic("there's no {path}") }
 
 test "the sample starts with no warning, before a save and after one" with scenarios {
   in_sample(() => {
@@ -202,7 +202,7 @@ test "a picture that's one row short of the head is a problem" with scenarios {
   })
 }
 
-fn set_limits(fewest: Str, most: Str) -> Text { "o{"\t".repeat(14)}\x15{fewest}\t\x15{most}\r" }
+pub fn set_limits(fewest: Str, most: Str) -> Text { "o{"\t".repeat(14)}\x15{fewest}\t\x15{most}\r" }
 
 test "books outside the page limits are problems" with scenarios {
   in_sample(() => {
