@@ -1,43 +1,12 @@
 // What the later books on a shelf could still do to clear its problems, going by their thicknesses
 // alone. It's never too gloomy, so a search can give up wherever this does.
 //
+// A book's *start* is how many sections come before it. Starts are worked out backward from the end
+// of the shelf, one book at each step, so that a step is short however long the shelf is.
+//
 // A *change* is a story that leaves a volume, or arrives in one. So a move is two changes.
-import ./puzzle { Puzzle }
+import ./puzzle { Hazards, Puzzle }
 import ./spans { Span, Spans }
-
-// For each volume, and for the end of the shelf, how many sections may come before it.
-type Starts = List<Spans>
-
-pub type Outlook {
-  // The sections on the whole shelf.
-  pub readonly total: Int,
-  // No book may have a count of sections outside this.
-  bounds: Span,
-  // The starts that would put a gap through an area.
-  hazards: Starts,
-  // For each count of changes from 0 up, the starts from which the rest could manage with so many.
-  layers: List<Frozen<Starts>> = [],
-}
-
-pub fn Outlook.new(puzzle: Puzzle, total: Int, bounds: Span) -> Outlook {
-  hazards = puzzle.hazards(total)
-  by_volume = List.filled_by(puzzle.bins.size, volume => {
-    if volume == 0 { Spans.of([]) } else { hazards.after(volume) }
-  })
-
-  Outlook { total, bounds, hazards: by_volume }
-}
-
-// Works back from the end of the shelf. `ways` is given a volume and the next one's starts, and
-// lists that volume's.
-fn Outlook.starts(self, ways: fn(Size, Spans) -> List<Span>) -> Starts {
-  var starts = List.filled(@hazards.size + 1, Spans.of([Span { low: @total, high: @total }]))
-  for volume in reverse 0..@hazards.size {
-    starts[volume] = Spans.of(ways(volume, starts[volume + 1])).without(@hazards[volume])
-  }
-
-  starts
-}
 
 // The starts from which a book with so many sections ends at one of `ends`.
 fn starts_for(sections: Span, ends: Spans) -> List<Span> {
@@ -45,38 +14,79 @@ fn starts_for(sections: Span, ends: Spans) -> List<Span> {
   ends.runs.map(end => Span { low: end.low - sections.high, high: end.high - sections.low })
 }
 
-// Whether any thicknesses at all would clear the problems, however many moves they took.
-pub fn Outlook.has_hope(self, puzzle: Puzzle) -> Bool {
-  starts = @starts((volume, ends) => starts_for(puzzle.reach_on_shelf(volume, @total), ends))
-  starts[0].meet(Span { low: 0, high: 0 })
+// Finds whether any thicknesses at all would clear the problems, on a shelf of `total` sections.
+pub type Sieve {
+  pub readonly total: Int,
+  hazards: Hazards,
+  // The book that it has got back to, and that book's starts.
+  volume: Size,
+  starts: Spans,
 }
 
-// The most changes that `allows` can be asked about. It's -1 at first.
-pub fn Outlook.depth(self) -> Int { @layers.size - 1 }
+pub fn Sieve.new(puzzle: Puzzle, total: Int) -> Sieve {
+  Sieve {
+    total,
+    hazards: puzzle.hazards(total),
+    volume: puzzle.bins.size,
+    starts: Spans.of([Span.at(total)]),
+  }
+}
 
-// Looks one change further.
-pub fn Outlook.deepen(edit self, puzzle: Puzzle) {
-  changes = @layers.size
-  starts = @starts((volume, ends) => {
-    var found = List<Span>()
-    for here in 0..=changes {
-      sections = puzzle.reach(volume, puzzle.bins[volume].load, 0, here).within(@bounds)
-      found.append(
-        if here == 0 {
-          starts_for(sections, ends)
-        } else {
-          starts_for(sections, @layers[changes - here].value[volume + 1])
-        }
-      )
-    }
+// Returns none until it knows.
+pub fn Sieve.has_hope(self) -> Bool? {
+  if @volume > 0 and not @starts.runs.is_empty() { none } else { @starts.meet(Span.at(0)) }
+}
 
-    found
-  })
+// Returns roughly how much work it was.
+pub fn Sieve.step(edit self, puzzle: Puzzle) -> Int {
+  @volume -= 1
+  found = starts_for(puzzle.reach_on_shelf(@volume, @total), @starts)
+  @starts = @hazards.safe_starts(@volume, Spans.of(found))
+  10 + puzzle.areas()
+}
 
-  @layers.push(Frozen.of(starts))
+// The same, for each limit on the changes from 0 up.
+pub type Outlook {
+  pub readonly total: Int,
+  hazards: Hazards,
+  books: Size,
+  // No book may have a count of sections outside this.
+  bounds: Span,
+  // For each count of changes, the starts of the shelf's end and then of each book, from the last.
+  starts: List<Frozen<Spans>> = [],
+}
+
+pub fn Outlook.new(puzzle: Puzzle, total: Int, bounds: Span) -> Outlook {
+  Outlook { total, hazards: puzzle.hazards(total), books: puzzle.bins.size, bounds }
+}
+
+fn Outlook.position(self, volume: Size, changes: Int) -> Int {
+  changes * (@books + 1) + @books - volume
+}
+
+pub fn Outlook.is_ready_for(self, changes: Int) -> Bool { @starts.size > @position(0, changes) }
+
+// Returns roughly how much work it was.
+pub fn Outlook.step(edit self, puzzle: Puzzle) -> Int {
+  (changes, volume) = (@starts.size / (@books + 1), @books - @starts.size % (@books + 1))
+  if volume == @books {
+    @starts.push(Frozen.of(Spans.of([Span.at(@total)])))
+    return 1
+  }
+
+  var found = List<Span>()
+  for here in 0..=changes {
+    sections = puzzle.reach(volume, puzzle.bins[volume].load, 0, here).within(@bounds)
+    found.append(starts_for(sections, @starts[@position(volume + 1, changes - here)]))
+  }
+
+  work = 10 + 2 * changes + found.size
+  starts = @hazards.safe_starts(volume, Spans.of(found))
+  @starts.push(Frozen.of(starts))
+  work + @starts[@starts.size - 1].runs.size
 }
 
 // Whether the books from `volume` on might manage with so many changes, from one of these starts.
 pub fn Outlook.allows(self, volume: Size, starts: Span, changes: Int) -> Bool {
-  changes >= 0 and @layers[changes].value[volume].meet(starts)
+  changes >= 0 and @starts[@position(volume, changes)].value.meet(starts)
 }

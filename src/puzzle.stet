@@ -117,7 +117,7 @@ const exact_sums = 64
 
 // The numbers have to be sorted.
 fn possible_sums(numbers: [Int]) -> Spans {
-  var sums = Spans.of([Span { low: 0, high: 0 }])
+  var sums = Spans.of([Span.at(0)])
   for index, number in numbers {
     if index == exact_sums {
       return Spans.of(sums.runs + [Span { low: number, high: no_limit }])
@@ -193,6 +193,7 @@ pub fn Puzzle.printed_pages(self, load: Load) -> Int {
   @binding.front_pages.round_up(2) + 2 * contents_leaves + load.pages
 }
 
+pub fn Puzzle.areas(self) -> Size { @picture.areas.size }
 pub fn Puzzle.section_pages(self) -> Int { @binding.section_pages }
 
 pub fn Puzzle.sections(self, load: Load) -> Int {
@@ -250,17 +251,24 @@ fn start_of(column: Int, shelf_width: Int, picture_width: Int) -> Int {
   shelf_width.mul_div(2 * column - 1, 2 * picture_width, :ceiling) else panic("it's off the shelf")
 }
 
-// The counts of sections that the first `books` books can't have together, since the gap after them
-// would cut an area.
-pub fn Hazards.after(self, books: Int) -> Spans {
-  (bare, section) = (bare_width(books, @binding), section_width(@binding))
-  Spans.of(@places.runs.map(run => Span {
-    low: (run.low - bare).ceil_div(section),
-    high: (run.high - bare).floor_div(section),
-  }))
+// Of these counts of sections before a volume, returns those that don't put the gap before it
+// through an area.
+pub fn Hazards.safe_starts(self, volume: Size, take starts: Spans) -> Spans {
+  if volume == 0 or starts.runs.is_empty() { return starts }
+  (bare, section) = (bare_width(volume, @binding), section_width(@binding))
+  (lowest, highest) = (starts.runs[0].low, starts.runs[starts.runs.size - 1].high)
+  first = @places.runs.partition_point(run => (run.high - bare).floor_div(section) < lowest)
+  var cutting = List<Span>()
+  for run in @places.runs[first..] {
+    low = (run.low - bare).ceil_div(section)
+    if low > highest { break }
+    cutting.push(Span { low, high: (run.high - bare).floor_div(section) })
+  }
+
+  starts.without(Spans.of(cutting))
 }
 
-// By how many pages that gap would have to shift, to cut no area.
+// By how many pages the gap after so many books and sections would have to shift, to cut no area.
 pub fn Hazards.pages_to_clear(self, books: Int, sections: Int) -> F64 {
   place = sections * section_width(@binding) + bare_width(books, @binding)
   F64(2 * @places.depth(place)) / F64(@binding.leaf_mm.units)
@@ -276,6 +284,3 @@ pub fn Puzzle.moves(self, solution: Solution) -> List<Move> {
 
   moves.sorted_by(move => (move.from.volume, move.from.row))
 }
-
-// Roughly how much work it is to look at every gap beside every area.
-pub fn Puzzle.shelf_work(self) -> Int { @bins.size * (2 + @picture.areas.size) }

@@ -23,7 +23,10 @@ fn expect_agreement(plan: Plan) {
   for books in 1..sections.size {
     before = sections[..books].sum()
     is_cutting = layout.cuts.any(cuts => cuts.gaps.has(books - 1))
-    expect hazards.after(books).meet(Span { low: before, high: before }) == is_cutting
+    for starts in [Span.at(before), Span { low: 0, high: sections.sum() }] {
+      expect hazards.safe_starts(books, Spans.of([starts])).meet(Span.at(before)) != is_cutting
+    }
+
     expect (hazards.pages_to_clear(books, before) > 0.0) == is_cutting
   }
 }

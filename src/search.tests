@@ -280,7 +280,7 @@ test "a book that no stories can fill is seen to be hopeless at once" {
     plan.volumes[volume].stories[row].is_pinned = true
   }
 
-  expect without_annealing(plan, 20) is :none_exists
+  expect without_annealing(plan, 50) is :none_exists
 }
 
 test "a tie falls the same way, however the work is divided" {

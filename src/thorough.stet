@@ -1,7 +1,7 @@
 // Tries every arrangement that could be the best: all those of one move, then of two, and so on.
 // Each of those rounds takes the shelf's possible totals of sections in turn, and for each it fills
 // the volumes from left to right, turning back as soon as the outlook is hopeless.
-import ./outlook { Outlook }
+import ./outlook { Outlook, Sieve }
 import ./puzzle { Cost, Load, Puzzle, Solution }
 import ./spans { Span }
 
@@ -34,6 +34,7 @@ data Branch {
 pub type Thorough {
   // Totals that haven't been looked at yet, and those of the others that have hope.
   unsifted: Span,
+  sieve: Sieve? = none,
   totals: List<Int> = [],
   // The number of moves in this round, and how many of the totals it has begun on.
   moves: Int = 1,
@@ -68,27 +69,32 @@ pub fn Thorough.is_finished(self, puzzle: Puzzle, best: Solution?) -> Bool {
 // Takes one small step, and replaces `best` if it finds better. Returns roughly how much work that
 // was.
 pub fn Thorough.step(edit self, puzzle: Puzzle, edit best: Solution?) -> Int {
-  if not @unsifted.is_empty() {
-    outlook = Outlook(puzzle, @unsifted.low, Span { low: 1, high: @unsifted.low })
-    if outlook.has_hope(puzzle) { @totals.push(outlook.total) }
-    @unsifted.low += 1
-    return puzzle.shelf_work()
-  }
-
+  if not @unsifted.is_empty() { return @sift(puzzle) }
   if @branches.is_empty() {
     @begin_next_total(puzzle, best)
-    return puzzle.shelf_work()
+    return 10 + puzzle.areas()
+  }
+
+  changes = 2 * @moves
+  if edit @outlook is some(growing) and not growing.value.is_ready_for(changes) {
+    return growing.edit_value(it => it.step(puzzle))
   }
 
   outlook = copy @outlook else panic("the branches have no outlook")
-  if outlook.value.depth() < 2 * @moves {
-    var deeper = copy outlook.value
-    deeper.deepen(puzzle)
-    @outlook = Frozen.of(deeper)
-    return puzzle.shelf_work() * (1 + deeper.depth())
+  @follow_branch(puzzle, outlook, edit best)
+}
+
+fn Thorough.sift(edit self, puzzle: Puzzle) -> Int {
+  var sieve = @sieve.take() else Sieve(puzzle, @unsifted.low)
+  work = sieve.step(puzzle)
+  if sieve.has_hope() is some(has_hope) {
+    if has_hope { @totals.push(sieve.total) }
+    @unsifted.low += 1
+  } else {
+    @sieve = sieve
   }
 
-  @follow_branch(puzzle, outlook, edit best)
+  work
 }
 
 fn Thorough.begin_next_total(edit self, puzzle: Puzzle, best: Solution?) {
@@ -206,7 +212,7 @@ fn Thorough.settle(
   books_left = puzzle.bins.size - volume
   will_do = (draft.load.stories > 0 or bin.load.stories == 0)
     and bin.sections.within(@bounds(draft, outlook.total, best)).distance(sections) == 0
-    and outlook.allows(volume, Span { low: start, high: start }, 2 * @moves - draft.changes)
+    and outlook.allows(volume, Span.at(start), 2 * @moves - draft.changes)
     and puzzle.totals_to_hold(rest, books_left).distance(outlook.total - start) == 0
   if not will_do { return 2 }
 
