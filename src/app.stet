@@ -116,13 +116,13 @@ pub fn App.move_story(edit self, across: Int, down: Int) {
   spec from = old @cursor
   spec lane = from.volume + across
   claim if (old self).selected_story() is some(story) and story.is_pinned and across != 0 {
-    self == App { ..old self, notice: @notice } and @notice is some(:failed(_))
+    identical(self, App { ..old self, notice: @notice }) and @notice is some(:failed(_))
   } else if (old self).selected_story() is not none and 0 <= lane < (old @plan.volumes).size {
     plan.is_move(old @plan.value, @plan.value, from, @cursor)
       and @cursor.volume == lane
       and @cursor.row == max(min(from.row + down, @plan.volumes[lane].stories.size - 1), 0)
   } else {
-    self == old self
+    identical(self, old self)
   }
 
   if not @has_story() { return }
@@ -274,7 +274,7 @@ pub fn App.undo(edit self) {
       and @past + [version] == old @past
       and @future == old @future + [(old self).version()]
   } else {
-    self == old self
+    identical(self, old self)
   }
 
   claim @saved == old @saved and @is_saved_in_doubt == old @is_saved_in_doubt
@@ -291,7 +291,7 @@ pub fn App.redo(edit self) {
       and @future + [version] == old @future
       and @past == old @past + [(old self).version()]
   } else {
-    self == old self
+    identical(self, old self)
   }
 
   claim @saved == old @saved and @is_saved_in_doubt == old @is_saved_in_doubt

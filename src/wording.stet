@@ -99,5 +99,24 @@ pub proof fn no_problems_means_ready_to_print(plan: Plan) {
         )
       })
 
+  prove every book in worked_out.books {
+    (book.excess == 0) == pages.is_within_limits(book.pages.total, plan.binding)
+  }
+
+  prove every book in worked_out.books {
+    book.title.fits() == titles.are_inside(
+      book.title.lines, book.spine, plan.binding.spine_height_mm, plan.lettering,
+    )
+  }
+
+  empty_if_all_is_well(worked_out)
   shelf.bare_if_rows_are_missing(worked_out.shelf, plan.binding.spine_height_mm, plan.picture)
+}
+
+proof fn empty_if_all_is_well(layout: Layout) {
+  claim problems(layout).is_empty()
+    == ((every cuts in layout.cuts { cuts.is_whole() })
+      and (every book in layout.books { book.title.fits() })
+      and (every book in layout.books { book.excess == 0 })
+      and layout.shelf.top_row >= 0)
 }
