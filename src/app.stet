@@ -234,6 +234,8 @@ pub fn App.continue_search(edit self, now: Duration) {
 
 // Shows what the search has found.
 pub fn App.stop_search(edit self) {
+  claim @plan == old @plan and @past == old @past and @saved == old @saved
+
   some(:searching(search, _)) = @dialog else return
   outcome = search.value.outcome()
   @dialog = none
@@ -250,6 +252,10 @@ pub fn App.stop_search(edit self) {
 // The cursor stays on its story, wherever that goes.
 pub fn App.apply(edit self, proposal: Proposal) {
   require proposal.before == @plan.value
+
+  // It's one step for undo.
+  claim @plan.value == proposal.after
+  claim if proposal.after != proposal.before { @past == old @past + [(old self).version()] }
 
   cursor = proposal.new_place(@cursor)
   @dialog = none

@@ -87,6 +87,10 @@ pub fn Plan.to_json(self) -> Text { json.pretty(json.encode(self)) + "\n" }
 // A row in one volume's list of stories.
 pub data Place { volume: Size = 0, row: Size = 0 }
 
+pub fn Plan.has_story_at(self, place: Place) -> Bool {
+  place.volume < @volumes.size and place.row < @volumes[place.volume].stories.size
+}
+
 pub spec fn copies(story: Story, volumes: [Volume]) -> Int {
   volumes.sum(volume => volume.stories.count(other => other == story))
 }
