@@ -15,7 +15,8 @@ fn wait_for(terminal: net.Conn, edit screen: tui.Pane, text: Str) {
   }
 }
 
-// Types each step's keys and waits for its text, and then quits.
+// Types each step's keys and waits for its text, and then quits. After f, that may take no more
+// than the ten seconds that a search has.
 fn play(steps: [(Str, Str)]) {
   program = settings.program("PROGRAM") else panic("PROGRAM isn't set")
   options = exec.Start {
@@ -30,8 +31,11 @@ fn play(steps: [(Str, Str)]) {
   terminal = Exec.stream(child, :input) else panic("it has no terminal")
   var screen = tui.Pane.new(80, 24, 0)
   for (keys, expected) in steps {
+    started = Clock.monotonic()
     terminal.add(keys.bytes)
     wait_for(terminal, edit screen, expected)
+    taken = Clock.monotonic() - started
+    if keys == "f" and taken > 10s { panic("the search took {taken}") }
   }
 
   terminal.add("q".bytes)
@@ -74,7 +78,7 @@ fn a_huge_set_is_rearranged() {
       + "]}"
   io.save("set/plan.json", `{"title":"Huge",` + "{settings_and_picture},\"volumes\":[{volumes}]}")
 
-  play([("", "500 areas cut"), ("LLL", "Tale 0: volume 4"), ("s", "Saved")])
+  play([("", "500 areas cut"), ("f", "none "), ("LLL", "Tale 0: volume 4"), ("s", "Saved")])
   check_slices(7, "spine,4,Tales,201000016,")
 
   // The q that ends each play would ask, and not quit, if the reports were marked as stale.
@@ -83,7 +87,55 @@ fn a_huge_set_is_rearranged() {
   play([("", "stale reports"), ("s", "Saved")])
 }
 
+// Starts the folder afresh. `pages` gives the length of each story along the shelf, from 1.
+fn save_books(books: Int, stories_in_each: Int, options: Str, pages: fn(Int) -> Int) {
+  volumes = List.filled_by(books, book => {
+    stories = List.filled_by(stories_in_each, row => {
+      number = book * stories_in_each + row + 1
+      "\{\"title\":\"Tale {number}\",\"pages\":{pages(number)}}"
+    })
+
+    "\{\"title\":\"Book {book + 1}\",\"stories\":[{stories.join(",")}]}"
+  })
+
+  io.remove("set/contents.txt")
+  io.remove("set/slices.csv")
+  io.save("set/plan.json", `{"title":"Books",` + "{options},\"volumes\":[{volumes.join(",")}]}")
+}
+
+fn an_ordinary_set_is_solved() {
+  areas = [450, 1050, 2250, 2850, 4050, 5250].map(left => {
+    `{"name":"Area","top":1000,"width":300,"height":300,"left":` + "{left}}"
+  })
+
+  save_books(
+    10,
+    12,
+    `"binding":{"fewest_pages":320,"most_pages":800},`
+      + `"picture":{"width":6000,"height":3600,"areas":[`
+      + "{areas.join(",")}]}",
+    number => 10 + 37 * number % 71,
+  )
+  play([("", "6 areas cut"), ("f", "Move 4 stories"), ("\r", "✓ no problems"), ("s", "Saved")])
+}
+
+// One of 100,000 stories is 20 pages longer than the others, and no book has room for that.
+// Together the books do, so only trying every arrangement would show that none exists.
+fn a_search_that_cannot_finish_stops() {
+  limits = `"binding":{"section_pages":2,"fewest_pages":8014,"most_pages":8024}`
+  save_books(500, 200, limits, number => if number == 1 { 60 } else { 40 })
+  play([
+    ("", "too thick"),
+    ("f", "Searching"),
+    ("\x1b", "none found in time"),
+    ("j", "Tale 2: volume 1"),
+    ("f", "none found in time"),
+  ])
+}
+
 fn main() {
   a_new_set_is_saved_and_opened_again()
   a_huge_set_is_rearranged()
+  an_ordinary_set_is_solved()
+  a_search_that_cannot_finish_stops()
 }
