@@ -9,17 +9,19 @@ whether each title still fits.
     tmp/main sample     # five volumes, with a whale cut in two and a title that doesn't fit
     tmp/main my-set     # a new set, whose folder is made when you save
 
-To solve the sample, move *Low Water* and *Fast Fish, Loose Fish* to volume 4, and *The Grey Widow*
-to volume 5.
+To solve the sample, press `f` and then Enter. That moves *Eight Bells* to volume 1, *The Lamp Trimmer*
+to volume 3 and *Dead Reckoning* to volume 5.
 
 | Keys | What they do |
 |-|-|
 | Arrows, or `h` `j` `k` `l` | Select a story |
 | Shift and an arrow, or `H` `J` `K` `L` | Move it to another volume, or up or down |
+| `p` | Pin it to its volume, which marks it ◆, or unpin it |
+| `f` | Find an arrangement with no problems |
 | Tab | Go to the protected areas, and back |
 | `a` `e` `x` | Add, edit or remove a story or an area |
 | `n` `t` `X` | Add, retitle or remove a volume |
-| `o` | Set the picture's size, the section size, the paper, the gap and the lettering |
+| `o` | Set the picture's size, the section size, the paper, the gap, the lettering, and the fewest and most pages in a book |
 | `v` | Fill the screen with the shelf, and back |
 | `u` `r` | Undo, redo |
 | `s` `q` `?` | Save, quit, help |
@@ -27,11 +29,32 @@ to volume 5.
 A spine's title only breaks at a plain space. In a Chinese or Japanese title, type one wherever it may
 break, since a wide space won't do.
 
+## Finding an arrangement
+
+`f` looks for moves that leave no problems of any kind, including books outside your page limits. It
+never moves a pinned story or empties a volume, and it puts moved stories at the end of their new
+volumes. The best arrangement moves the fewest stories, then has the least difference between the
+thickest and thinnest books, and then moves the fewest pages. Enter applies the proposal, as one step
+for undo, and Esc leaves everything as it was.
+
+The search has limits:
+
+- It stops at Esc, or after eight seconds, which leaves two to show the answer. That's enough unless a
+  set is so large that any key takes a second, as with 20,000 volumes and as many areas.
+- If it stops unfinished, its proposal is marked "may not be the best". That still leaves no problems,
+  but a faster machine may find another. "None found in time" doesn't mean that none exists.
+- A set like the sample nearly always finishes, mostly at once. Ten volumes of twelve stories usually
+  finish if about four moves will do, and otherwise get a marked proposal. With many thousands of
+  stories it often finds none in time. Pinning stories leaves it less to try.
+- It soon says that none exists if no thicknesses of books would clear the problems, or a story is too
+  long for any book. If the thicknesses would do but the stories can't be shared to make them, it has to
+  try every way, and may run out of time with more than a dozen unpinned stories.
+
 ## A set's folder
 
 | File | What it has |
 |-|-|
-| plan.json | The stories, the options and the protected areas. Areas are in the picture's pixels, from its top left corner. |
+| plan.json | The stories and their pins, the options and the protected areas. Areas are in the picture's pixels, from its top left corner. |
 | picture.ppm | The artwork for the preview, if you supply it, as a binary PPM. A small copy will do, since measurements go by the size in the options. The screen warns if the two differ in shape. |
 | contents.txt | Written at each save: every volume's contents pages, with form feeds between them. |
 | slices.csv | Written at each save: every spine and gap, in millimetres and in the picture's pixels, with any problem that it has. |
@@ -59,6 +82,8 @@ For any plan that the program accepts, whenever the calculation returns:
   is as wide as its leaves and covers.
 - The slices and gaps cover the picture's width exactly, with no overlap. Each edge is within half a
   pixel of its true place.
+- A book is flagged exactly when it's outside the page limits, and the pages that it lacks or has over
+  are exact.
 - A protected area is flagged exactly when it isn't whole on one spine. Its cuts are just the gaps
   that run through it, from left to right, and the head of the spines if it reaches above that.
 - A book's title lines have the words of its own volume's title, whole and in order. A line only ends
@@ -71,8 +96,9 @@ For any plan that the program accepts, whenever the calculation returns:
 Of the words that the designer is given:
 
 - The heading's list of problems is empty exactly when every area is whole on one spine, every title
-  fits and the picture lacks no whole row below the head of the spines. Otherwise it has the right count
-  of cut areas, of titles and of missing rows.
+  fits, every book is within the page limits and the picture lacks no whole row below the head of the
+  spines. Otherwise it has the right count of cut areas, of titles, of thin and thick books and of
+  missing rows.
 - An area's "cut at …" names all of its cuts, and a gap's entry in slices.csv names all the areas that
   it cuts. Neither names any other.
 - These proofs stop at the words. Putting them on the screen, or in the right row of slices.csv, is
@@ -81,8 +107,11 @@ Of the words that the designer is given:
 Of changes and files:
 
 - Moving a story puts it in the lane that it was sent to, as near to the row as it can go, keeps the
-  cursor on it, and loses, doubles or reorders no other. It changes nothing else in the plan. Which key
-  sends it which way is only tested.
+  cursor on it, and loses, doubles or reorders no other. It changes nothing else in the plan. A pinned
+  story that's sent sideways only gets a notice. Which key sends it which way is only tested.
+- A proposal makes just the moves in its list. Moved stories go to the end in their order along the
+  shelf, the rest keep theirs, and nothing else changes. Applying it gives that plan, as one step for
+  undo. Putting the list on the screen is only tested.
 - Recording a change keeps the plan as it was, undo goes back to that, and redo returns from there.
   With nowhere to go they do nothing, and neither changes what counts as saved. That every key's change
   gets recorded is only tested.
@@ -98,17 +127,24 @@ Of changes and files:
 
 - The screen and its preview. The shelf's ✗ marks are compared with a plain model on generated sets,
   and so is what the keys do to the stories and volumes.
+- The search: that an unmarked proposal is the best, that "none exists" is true, and that it stops in
+  time. It's compared with trying every arrangement, on generated sets of up to nine stories.
+- That the same story stays selected after a proposal, and that an edit keeps a pin.
 - The warning about picture.ppm's shape, and that no warning hides another at 80×24.
 - The text of the saved files, apart from a gap's list of cuts. That includes a spine's problems in
   slices.csv, such as "head cuts" or a short picture. Each cell, and each entry of the contents, is
   checked on generated sets.
-- The count of spare pages, and the wording of how much too big a title is.
+- The count of spare pages, and the wording of how much too big a title is, or how many pages too few or
+  too many a book has.
 - The forms, and reading the files.
 - Saving through crashes and failing disks, and by two copies at once; the "unsaved" warning; and
   keeping unsaved work after Ctrl-C or a signal, however many follow.
-- Finding rescued work at the start, and the notice about it.
+- The number that a rescue takes, finding rescued work at the start, and the notice about it.
 
 ## What's checked as it runs
+
+Every proposal is checked before it's shown: it leaves no problems, moves no pinned story and empties
+no volume. It's proved that no proposal can skip that check, but not that the search always passes it.
 
 Numbers and titles are checked as they come in. Arithmetic is checked for overflow, and positions in
 lists for range. Nothing proves that those last checks never fail.
