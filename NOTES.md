@@ -48,15 +48,12 @@
 - A story that's moved sideways keeps its row, or goes to the end of a shorter lane. A pinned one stays
   where it is, and the screen says why. It can still go up or down, be edited or be removed.
 - Pins and limits are saved and can be undone. An older plan has neither, and its reports aren't stale.
-- A search only sends unpinned stories to other volumes, and never empties a volume that had stories.
-  They go to the end, in their former order along the shelf, and the rest keep their order.
-- The best arrangement moves the fewest stories, then has the least difference in pages between the
-  thickest and thinnest books, then moves the fewest pages, by the stories' own lengths. For one plan,
-  a tie always falls the same way.
-- A search stops at Esc, or within ten seconds. Unfinished, it proposes its best, marked "may not be the
-  best", or says "none found in time". Until then only Esc, Ctrl-C and signals do anything, so an Enter
-  that was typed ahead applies nothing.
-- Applying a proposal is one step for undo, and the same story stays selected, even if it moved.
+- Stories that a proposal moves keep their former order along the shelf, and the rest keep theirs. The
+  same story stays selected, even if it moved.
+- The pages that an arrangement moves are its stories' own lengths, with no blank pages. For one plan, a
+  tie between the best arrangements always falls the same way.
+- A search ends within ten seconds. Until then the plan can't be changed, and an Enter that was typed
+  ahead applies nothing. With no problems, `f` only says that there's nothing to move.
 - Only an empty volume can be removed, and never the last one.
 - Areas have to be inside the picture. Changing the picture's size doesn't move or scale them.
 - The screen warns, with both sizes, for as long as picture.ppm and the options disagree in shape. They
