@@ -2,8 +2,8 @@
 
 ## Open questions about the spec
 
-- **Should Esc during a search show what it has found?** It does: the search stops as if its time were
-  up, and a second Esc closes the proposal.
+- **Should the line about the selected area, above the key hints, say that it's near a fold?** It
+  doesn't, since the ticket says that nothing else changes. It still calls such an area "whole".
 
 ## Rules that must always hold
 
@@ -12,16 +12,18 @@
 3. Each volume's page count is a multiple of the section size, with no section more than it needs.
 4. The slices and gaps cover the picture's width exactly, and each is in proportion to its width on
    the shelf.
-5. Any cut through a protected area is flagged, and an area that isn't flagged is whole on one spine.
+5. Any cut through a protected area is flagged. An area that isn't flagged is whole on one spine, and at
+   least my margin from both of its folds.
 6. A title that's said to fit does fit.
 7. What's saved is what the screen showed, and my work is never lost or overwritten unless I say so.
 8. Opening or saving a plan never leaves reports that don't fit it unmarked.
-9. I'm never told "no problems" while an area is cut, a title doesn't fit, a book is outside my limits
-   or the picture stops short of the head.
+9. I'm never told "no problems" while an area is cut or near a fold, a title doesn't fit, a book is
+   outside my limits or the picture stops short of the head.
 10. At 80×24, no warning hides or shortens another.
 11. Applying a proposal leaves no problems, makes just the moves that it listed, and never moves a pinned
     story to another volume.
 12. I'm told that none exists only when that's true, and a proposal that isn't marked is the best.
+13. With a fold margin of 0, every answer is what it would be if there were no such option.
 
 ## Other rules
 
@@ -33,6 +35,16 @@
   on the foot of the spines. If it's too tall its top is trimmed off, and a protected area that the trim
   reaches is flagged.
 - A gap of no width still cuts an area that crosses it. An area that only touches a gap isn't cut.
+- The fold margin is the last option, from 0 to 10,000 mm, and can't be blank. It's saved and can be
+  undone. An older plan has a margin of 0, and its reports aren't stale.
+- A spine's folds are the left and right edges of its slice, even at the ends of the shelf. The head and
+  the foot aren't folds. An area's distance from one is the pixels between them, times the shelf's width,
+  divided by the picture's.
+- An area that's whole on one spine is near a fold if its exact distance from the nearer one is less than
+  the margin. One that's cut, by a gap or the head, is only cut. The margin alters no page count or slice.
+- An area that's near a fold has "N mm from fold" in the list, rounded down to a tenth, and a cut area's
+  colour on the shelf, with no ✗. The heading counts them after the cut areas. In slices.csv they're in
+  their spine's row, in the areas' order, after any head cuts and before the page limits.
 - A title runs down the spine, and is measured by an average letter width that the designer sets. A wide
   character counts as two letters. It breaks only at plain spaces, and a run of them counts as one.
   Titles may overlap protected areas without a flag.
@@ -43,8 +55,8 @@
   refused. They're inclusive, and apply to a volume's whole page count, even an empty one's.
 - A book outside them has "N pages too few" or "too many" in its lane, and in slices.csv, last but for a
   short picture. The heading counts the thin books and then the thick ones, after the titles.
-- Cuts, titles that don't fit, books outside the limits and a short picture are flagged, but never stop
-  a move or a save.
+- Cuts, areas near a fold, titles that don't fit, books outside the limits and a short picture are
+  flagged, but never stop a move or a save.
 - A story that's moved sideways keeps its row, or goes to the end of a shorter lane. A pinned one stays
   where it is, and the screen says why. It can still go up or down, be edited or be removed.
 - Pins and limits are saved and can be undone. An older plan has neither, and its reports aren't stale.
@@ -54,6 +66,8 @@
   tie between the best arrangements always falls the same way.
 - A search ends within ten seconds. Until then the plan can't be changed, and an Enter that was typed
   ahead applies nothing. With no problems, `f` only says that there's nothing to move.
+- Esc during a search stops it as if its time were up, and shows what it has found. A second Esc closes
+  the proposal.
 - Only an empty volume can be removed, and never the last one.
 - Areas have to be inside the picture. Changing the picture's size doesn't move or scale them.
 - The screen warns, with both sizes, for as long as picture.ppm and the options disagree in shape. They
