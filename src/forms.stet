@@ -38,6 +38,7 @@ pub table Field  | label: Str {
   end_margin     | "Title end margin (mm)"
   fewest_pages   | "Fewest pages in a book"
   most_pages     | "Most pages in a book"
+  fold_margin    | "Fold margin (mm)"
 }
 
 pub data Entry { field: Field, text: Text = "" }
@@ -94,6 +95,7 @@ fn option_entries(current: Plan) -> List<Entry> {
     entry(:end_margin, wording.number(lettering.end_margin_mm)),
     limit_entry(:fewest_pages, binding.fewest_pages),
     limit_entry(:most_pages, binding.most_pages),
+    entry(:fold_margin, wording.number(current.fold_margin_mm)),
   ]
 }
 
@@ -119,6 +121,7 @@ pub fn Form.applied_to(self, take plan: Plan) -> Plan {
       plan.binding = @binding()
       plan.lettering = @lettering()
       plan.binding = @with_limits(plan.binding)
+      plan.fold_margin_mm = @length(:fold_margin)
     }
   }
 

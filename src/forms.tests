@@ -46,6 +46,12 @@ test "a page limit is blank, or from 1 to a million" {
     == "{field.label} must be a whole number from 1 to 1000000."
 }
 
+test "the fold margin is from 0 to 10,000, and can't be blank" {
+  expect complaint(:options, :fold_margin, each("0", "2.837", "10000")) == "accepted"
+  expect complaint(:options, :fold_margin, each("-1", "2.8371", "10000.001", ""))
+    == "Fold margin (mm) must be from 0 to 10000, with up to 3 decimals."
+}
+
 test "no number in any field makes a form panic" {
   text =
     each("-1", "0", "0.001", "10", "11", "10000", "10001", "1000000", "1000001", "9".repeat(30))

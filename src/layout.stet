@@ -1,5 +1,6 @@
 // Works out all that follows from a plan. The screen and the saved files both show this.
 import ./cuts { Cuts }
+import ./folds { NearFold }
 import ./pages { Pagination }
 import ./plan { Mm, Plan }
 import ./shelf { Shelf }
@@ -13,9 +14,9 @@ pub data Book {
   title: TitleFit,
 }
 
-// There's a book, and a slice of the shelf, for each of the plan's volumes, and cuts for each of
-// its areas.
-pub data Layout { books: List<Book>, shelf: Shelf, cuts: List<Cuts> }
+// There's a book, and a slice of the shelf, for each of the plan's volumes, and an entry in
+// `cuts` and in `near_folds` for each of its areas.
+pub data Layout { books: List<Book>, shelf: Shelf, cuts: List<Cuts>, near_folds: List<NearFold?> }
 
 pub fn Layout.of(plan: Plan) -> Layout {
   claim result.books.size == plan.volumes.size
@@ -62,5 +63,9 @@ pub fn Layout.of(plan: Plan) -> Layout {
     Cuts.through(area, shelf)
   })
 
-  Layout { books, shelf, cuts: area_cuts }
+  near_folds = plan.picture.areas.map(area => {
+    NearFold.of(area, shelf, plan.fold_margin_mm, plan.picture.width)
+  })
+
+  Layout { books, shelf, cuts: area_cuts, near_folds }
 }

@@ -70,10 +70,16 @@ pub data Plan {
   binding: Binding = Binding {},
   lettering: Lettering = Lettering {},
   picture: Picture = Picture {},
+  // Kept clear between a protected area and each fold of its spine.
+  fold_margin_mm: Length = 0,
   volumes: List<Volume>,
 } where volumes.size >= 1, "a set needs at least one volume"
 
-pub Plan is Json { is_saved = true }
+// A fold margin of 0 is left out, so that a plan that has no use for one is saved as it always was.
+pub Plan is Json {
+  is_saved = true
+  omits_defaults = true
+}
 
 pub fn Plan.new() -> Plan {
   Plan { title: "Collected Works", volumes: [Volume { title: "Untitled" }] }

@@ -23,6 +23,12 @@ test "an older plan has no pins and no limits, and is saved without them" {
   expect not plan.to_json().contains(each("is_pinned", "fewest_pages", "most_pages"))
 }
 
+test "an older plan has a fold margin of 0, and is saved with just the members that it had" {
+  plan = Plan.from_json(with_member(`"binding":{}`))
+  expect plan.fold_margin_mm == 0 and not plan.to_json().contains("fold_margin")
+  expect plan.to_json().contains(each("section_pages", "line_height_mm", "areas"))
+}
+
 test "a plan that can't be printed is refused, with the reason" {
   expect refusal(`{"title":"Set","volumes":[]}`).contains("at least one volume")
   expect refusal(`{"title":" ","volumes":[{"title":"One"}]}`).contains("not blank")
@@ -31,6 +37,8 @@ test "a plan that can't be printed is refused, with the reason" {
   expect refusal(with_member(`"binding":{"leaf_mm":0}`)).contains("leaf_mm")
   expect refusal(with_member(`"binding":{"gap":3}`)).contains("gap")
   expect refusal(with_member(`"binding":{"fewest_pages":577,"most_pages":576}`)).contains("above")
+  expect refusal(with_member(`"fold_margin_mm":` + each("-1", "2.8371", "10000.001")))
+    .contains("fold_margin_mm")
 }
 
 test "a protected area may reach the picture's edge, but not pass it" {

@@ -50,6 +50,7 @@ type Pages = Int where 1 <= it <= 400
 type Column = Int where 0 <= it < 60
 type Row = Int where 0 <= it < 40
 type Millimetres = Int where 1 <= it <= 100
+type Margin = plan.Mm where 0 <= it <= 10
 type Lengths = List<Pages> where it.size <= 5
 type LaterVolumes = List<Lengths> where it.size <= 4
 type Corners = List<((Column, Row), (Column, Row))> where it.size <= 5
@@ -65,6 +66,7 @@ pub data Sketch {
   fewest: Pages? = none,
   // How far the most pages are above the fewest.
   leeway: Pages? = none,
+  fold_margin: Margin? = none,
 }
 
 pub fn Sketch.plan(self) -> Plan {
@@ -99,6 +101,7 @@ pub fn Sketch.plan(self) -> Plan {
     },
     lettering: plan.Lettering { end_margin_mm: 1 },
     picture: Picture { width: 60, height: 40, areas },
+    fold_margin_mm: @fold_margin else 0,
     volumes,
   }
 }
