@@ -1,5 +1,6 @@
 // What a search needs to know of a plan. Every problem depends only on how many sections each book
 // has, so here the rules are turned round, to say which counts of sections have none.
+import ./folds
 import ./layout { Layout }
 import ./plan { Mm, Place, Plan, Story }
 import ./proposal { Move }
@@ -36,6 +37,7 @@ pub data Bin {
 pub type Puzzle {
   binding: plan.Binding,
   picture: plan.Picture,
+  fold_margin: plan.Length,
   // By volume, and the longest first within each.
   pub readonly pieces: List<Piece>,
   // The pages of the first so many pieces, and of the longest so many.
@@ -47,7 +49,7 @@ pub type Puzzle {
   // All the stories.
   pub readonly load: Load,
   // How many sections the whole shelf can have, if the picture is to reach the head of the spines
-  // and lose no protected area there.
+  // and lose no protected area there, and no area is to be near a fold at an end of the shelf.
   pub readonly totals: Span,
 }
 
@@ -89,12 +91,15 @@ pub fn Puzzle.of(plan: Plan) -> Puzzle {
     all = all.plus(load)
   }
 
-  totals = totals_for_picture(plan).within(totals_to_hold(all, bins.size, plan.binding))
+  totals = totals_for_picture(plan)
+    .within(totals_for_end_folds(plan))
+    .within(totals_to_hold(all, bins.size, plan.binding))
   pages = pieces.map(piece => piece.load.pages)
   shortest_first = pages.sorted()
   Puzzle {
     binding: plan.binding,
     picture: plan.picture,
+    fold_margin: plan.fold_margin_mm,
     pieces,
     pages_of_first: running_totals(pages),
     pages_of_longest: running_totals(shortest_first.reversed()),
@@ -170,6 +175,21 @@ fn totals_for_picture(plan: Plan) -> Span {
   Span { low, high: (scale / (picture.height - top) - bare).floor_div(section_width(binding)) }
 }
 
+// The folds at the ends of the shelf are always at the picture's sides, so only a wider shelf takes
+// an area further from one.
+fn totals_for_end_folds(plan: Plan) -> Span {
+  (binding, picture) = (plan.binding, plan.picture)
+  any_total = Span { low: 1, high: no_limit }
+  if plan.fold_margin_mm == 0 { return any_total }
+
+  to_sides = picture.areas.map(area => min(area.left, picture.width - area.left - area.width))
+  pixels = to_sides.min() else return any_total
+  if pixels == 0 { return Span { low: 1, high: 0 } }
+  shelf_width = (plan.fold_margin_mm.units * picture.width).ceil_div(pixels)
+  leaves_width = shelf_width - bare_width(plan.volumes.size, binding)
+  Span { low: leaves_width.ceil_div(section_width(binding)), high: no_limit }
+}
+
 fn totals_to_hold(load: Load, books: Int, binding: plan.Binding) -> Span {
   (section, entries) = (binding.section_pages, binding.entries_per_contents_page)
   printed = books * binding.front_pages.round_up(2) + load.pages
@@ -232,15 +252,17 @@ pub fn Puzzle.reach_on_shelf(self, volume: Size, total: Int) -> Span {
   Span { low: 1, high: 0 }
 }
 
-// The places along the shelf where a gap that began there would cut an area.
+// The places along the shelf where a gap that began there would cut an area, or leave one near a
+// fold.
 pub type Hazards { binding: plan.Binding, places: Spans }
 
 // For a shelf of `total` sections.
 pub fn Puzzle.hazards(self, total: Int) -> Hazards {
   shelf_width = total * section_width(@binding) + bare_width(@bins.size, @binding)
+  clearance = folds.clearance(@fold_margin, Mm.units(shelf_width), @picture.width)
   places = @picture.areas.map(area => Span {
-    low: start_of(area.left + 1, shelf_width, @picture.width) - @binding.gap_mm.units,
-    high: start_of(area.left + area.width, shelf_width, @picture.width) - 1,
+    low: start_of(area.left - clearance + 1, shelf_width, @picture.width) - @binding.gap_mm.units,
+    high: start_of(area.left + area.width + clearance, shelf_width, @picture.width) - 1,
   })
 
   Hazards { binding: @binding, places: Spans.of(places) }
@@ -252,7 +274,7 @@ fn start_of(column: Int, shelf_width: Int, picture_width: Int) -> Int {
 }
 
 // Of these counts of sections before a volume, returns those that don't put the gap before it
-// through an area.
+// through an area, or too near one.
 pub fn Hazards.safe_starts(self, volume: Size, take starts: Spans) -> Spans {
   if volume == 0 or starts.runs.is_empty() { return starts }
   (bare, section) = (bare_width(volume, @binding), section_width(@binding))
@@ -268,7 +290,8 @@ pub fn Hazards.safe_starts(self, volume: Size, take starts: Spans) -> Spans {
   starts.without(Spans.of(cutting))
 }
 
-// By how many pages the gap after so many books and sections would have to shift, to cut no area.
+// By how many pages the gap after so many books and sections would have to shift, to clear every
+// area.
 pub fn Hazards.pages_to_clear(self, books: Int, sections: Int) -> F64 {
   place = sections * section_width(@binding) + bare_width(books, @binding)
   F64(2 * @places.depth(place)) / F64(@binding.leaf_mm.units)

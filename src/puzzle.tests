@@ -1,5 +1,15 @@
 import ./plan { Binding }
 import ./samples { Sketch, three_volumes }
+import ./shelf
+import ./wording
+
+// Whether any area is less than the margin from this strip, on either side of it.
+fn is_crowded(strip: shelf.Strip, plan: Plan, layout: Layout) -> Bool {
+  plan.picture.areas.any(area => {
+    pixels = max(area.left - strip.to, strip.from - area.left - area.width)
+    i128(max(pixels, 0)) * layout.shelf.width.units < plan.fold_margin_mm.units * plan.picture.width
+  })
+}
 
 // Expects the puzzle to find just the problems that the layout has, kind by kind.
 fn expect_agreement(plan: Plan) {
@@ -11,8 +21,12 @@ fn expect_agreement(plan: Plan) {
       == (book.title.fits() and book.excess == 0)
   }
 
-  expect (puzzle.totals.distance(sections.sum()) == 0)
-    == (layout.shelf.top_row >= 0 and not layout.cuts.any(cuts => cuts.is_trimmed))
+  is_end_crowded = [0, Int(plan.picture.width)].any(side => {
+    is_crowded(shelf.Strip { left: 0, width: 0, from: side, to: side }, plan, layout)
+  })
+
+  is_head_right = layout.shelf.top_row >= 0 and not layout.cuts.any(cuts => cuts.is_trimmed)
+  expect (puzzle.totals.distance(sections.sum()) == 0) == (is_head_right and not is_end_crowded)
 
   for index, bin in puzzle.bins {
     expect puzzle.reach_on_shelf(index, sections.sum()).distance(sections[index]) == 0
@@ -20,14 +34,22 @@ fn expect_agreement(plan: Plan) {
   }
 
   hazards = puzzle.hazards(sections.sum())
+  var has_hazard = is_end_crowded
   for books in 1..sections.size {
     before = sections[..books].sum()
-    is_cutting = layout.cuts.any(cuts => cuts.gaps.has(books - 1))
+    is_hazard = layout.cuts.any(cuts => cuts.gaps.has(books - 1))
+      or is_crowded(layout.shelf.gaps[books - 1], plan, layout)
     for starts in [Span.at(before), Span { low: 0, high: sections.sum() }] {
-      expect hazards.safe_starts(books, Spans.of([starts])).meet(Span.at(before)) != is_cutting
+      expect hazards.safe_starts(books, Spans.of([starts])).meet(Span.at(before)) != is_hazard
     }
 
-    expect (hazards.pages_to_clear(books, before) > 0.0) == is_cutting
+    expect (hazards.pages_to_clear(books, before) > 0.0) == is_hazard
+    if is_hazard { has_hazard = true }
+  }
+
+  // The puzzle doesn't tell an area that's near a fold from one that's cut, but both are problems.
+  if is_head_right {
+    expect has_hazard == wording.problems(layout).any(problem => problem.contains("area"))
   }
 }
 
@@ -40,7 +62,7 @@ test "the puzzle has the layout's problems, where areas are often cut" (sketch: 
 type Tiny = Int where 1 <= it <= 6
 
 // With lengths of a few thousandths, edges often land exactly halfway between pixels.
-test "the puzzle rounds as the layout does" (sketch: Sketch, sizes: [Tiny; 7]) {
+test "the puzzle rounds as the layout does" (sketch: Sketch, sizes: [Tiny; 8]) {
   var plan = sketch.plan()
   for edit volume in plan.volumes {
     for edit story in volume.stories { story.pages = story.pages % 5 + 1 }
@@ -56,6 +78,7 @@ test "the puzzle rounds as the layout does" (sketch: Sketch, sizes: [Tiny; 7]) {
     spine_height_mm: Mm(0.02) * sizes[6],
   }
 
+  plan.fold_margin_mm = Mm(0.001) * (sizes[7] - 1)
   expect_agreement(plan)
 }
 
@@ -72,6 +95,14 @@ test "the puzzle agrees at each edge of a gap, of the head and of a title" {
 
     expect_agreement(plan)
   }
+}
+
+test "the puzzle agrees at the margin from each fold" {
+  var plan = three_volumes()
+  plan.fold_margin_mm = Mm(2) + Mm(0.001) * each(-1..=1)
+  plan.picture.areas[0].width = 100
+  plan.picture.areas[0].left = each(200, 700, 1420, 2480, 3200, 3700) + each(-1..=1)
+  expect_agreement(plan)
 }
 
 test "every sum of some of the numbers is possible" (numbers: List<(u16, Bool)>, copies: Tiny) {

@@ -186,6 +186,36 @@ test "the search agrees with trying every way" (seed: u64) {
   for _ in 0..5 { expect_the_best(small_set(edit rng)) }
 }
 
+// The margin is up to a tenth of the shelf, and often what rules the best arrangement out.
+test "with a fold margin, the search agrees with trying every way" (seed: u64) {
+  var rng = random.new(seed)
+  for _ in 0..5 {
+    var plan = small_set(edit rng)
+    plan.fold_margin_mm = Mm.units(rng.between(1, Layout.of(plan).shelf.width.units / 10))
+    expect_the_best(plan)
+  }
+}
+
+// The shelf is 52 mm, or 53 mm if B is moved, and the Face is a tenth of it from one end.
+test "a wider shelf can clear an area from the fold at its end, unless it touches that" {
+  face = Area { name: "Face", left: each(100, 800), top: 9000, width: 100, height: 100 }
+  var plan = Plan {
+    title: "Set",
+    binding: Binding { leaf_mm: 0.125, covers_mm: 23 },
+    picture: Picture { width: 1000, height: 10_000, areas: [face] },
+    fold_margin_mm: 5.3,
+    volumes: [volume_of("One", [("A", 14), ("B", 12)]), volume_of("Two", [("C", 26)])],
+  }
+
+  expect found(plan) == "B 1>2 for [32, 48]"
+  plan.fold_margin_mm = 5.301
+  expect found(plan) == "none"
+
+  plan.fold_margin_mm = 0.001
+  plan.picture.areas[0].left = if face.left == 100 { 0 } else { 900 }
+  expect found(plan) == "none"
+}
+
 fn expect_the_best(plan: Plan) {
   if is_clear(plan) { return }
   best = best_rank_of_all(plan)

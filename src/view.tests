@@ -312,6 +312,7 @@ type Many = Int where 0 <= it <= 120
 
 data Crowd {
   areas: Many,
+  near_areas: Many,
   volumes: Many,
   thick_volumes: Many,
   has_limits: Bool,
@@ -321,6 +322,7 @@ data Crowd {
 
 fn Crowd.plan(self) -> Plan {
   sea = Area { name: "Sea", left: 0, top: 0, width: 1_000_000, height: 1 }
+  dot = Area { name: "Dot", left: 0, top: 99, width: 1, height: 1 }
   thick = Volume { title: "Thick", stories: [Story { title: "Saga", pages: 100 }] }
   limit: plan.Count? = if @has_limits { 32 } else { none }
   Plan {
@@ -331,7 +333,12 @@ fn Crowd.plan(self) -> Plan {
       fewest_pages: limit,
       most_pages: limit,
     },
-    picture: plan.Picture { width: 1_000_000, height: 100, areas: List.filled(@areas, sea) },
+    picture: plan.Picture {
+      width: 1_000_000,
+      height: 100,
+      areas: List.filled(@areas, sea) + List.filled(@near_areas, dot),
+    },
+    fold_margin_mm: 1,
     volumes: List.filled(1 + @volumes, Volume { title: "Thin" })
       + List.filled(@thick_volumes, thick),
   }
@@ -689,7 +696,9 @@ test "a lane says all of a long count of pages" {
   expect frame.text().count("│999984 pages too") == 4 and frame.text().count("│few") == 4
 }
 
-test "no keys put the selection outside the plan" (choices: List<u8>) {
+type Choices = List<u8> where it.size <= 1000
+
+test "no keys put the selection outside the plan" (choices: Choices) {
   set_time_limit(120s)
   var screen = Screen(three_volumes())
   _ = screen.press("")

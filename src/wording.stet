@@ -45,15 +45,21 @@ pub fn excess_pages(excess: Int) -> Text {
 pub fn problems(layout: Layout) -> List<Text> {
   // Each area is counted once, however many times it's cut and whatever cuts it.
   spec cut_areas = layout.cuts.count(cuts => cuts.gaps.size > 0 or cuts.is_trimmed)
+  spec near_areas = layout.near_folds.count(fold => fold is not none)
   spec big_titles = layout.books.count(book => not book.title.fits())
   spec thin_books = layout.books.count(book => book.excess < 0)
   spec thick_books = layout.books.count(book => book.excess > 0)
   spec top = layout.shelf.top_row
-  spec before_books = Int(cut_areas > 0) + Int(big_titles > 0)
+  spec before_titles = Int(cut_areas > 0) + Int(near_areas > 0)
+  spec before_books = before_titles + Int(big_titles > 0)
   claim result.size == before_books + Int(thin_books > 0) + Int(thick_books > 0) + Int(top < 0)
   claim if cut_areas > 0 { result[0] == "{cut_areas.with_noun("area")} cut" }
+  claim if near_areas > 0 {
+    result[Int(cut_areas > 0)] == "{near_areas.with_noun("area")} near a fold"
+  }
+
   claim if big_titles > 0 {
-    result[Int(cut_areas > 0)] == "{big_titles.with_noun("title")} too big"
+    result[before_titles] == "{big_titles.with_noun("title")} too big"
   }
 
   claim if thin_books > 0 {
@@ -71,6 +77,8 @@ pub fn problems(layout: Layout) -> List<Text> {
   var found = List<Text>()
   cut = layout.cuts.count(cuts => not cuts.is_whole())
   if cut > 0 { found.push("{cut.with_noun("area", "areas")} cut") }
+  near = layout.near_folds.count(fold => fold is not none)
+  if near > 0 { found.push("{near.with_noun("area", "areas")} near a fold") }
   misfits = layout.books.count(book => not book.title.fits())
   if misfits > 0 { found.push("{misfits.with_noun("title", "titles")} too big") }
   thin = layout.books.count(book => book.excess < 0)

@@ -15,6 +15,15 @@ test "each cut area and each title that's too big is counted once" {
   expect problems(Layout.of(plan)) == ["4 areas cut", "2 titles too big"]
 }
 
+test "areas that are near a fold are counted after those that are cut, and none is both" {
+  var plan = every_kind_of_cut()
+  plan.lettering.line_height_mm = 9
+  plan.fold_margin_mm = 0.801
+  expect problems(Layout.of(plan)) == ["4 areas cut", "1 area near a fold", "2 titles too big"]
+  plan.picture.areas[1].top = 2000
+  expect problems(Layout.of(plan)) == ["3 areas cut", "2 areas near a fold", "2 titles too big"]
+}
+
 test "a title's verdict says how much is missing" {
   expect title_fit(TitleFit { lines: [], spare_width: 0, spare_length: 0 }) == "title fits"
   expect title_fit(TitleFit { lines: [], spare_width: -0.001, spare_length: 9 })
