@@ -1,4 +1,4 @@
-// Draws the list of protected areas, with what cuts each.
+// Draws the list of protected areas, with what's wrong with each.
 import extra/tui { Frame, Style }
 import ./app { App }
 import ./lanes
@@ -21,14 +21,18 @@ pub fn draw(edit frame: Frame, app: App, layout: Layout) {
   first = lanes.first_visible(app.area, visible, areas.size)
   end = min(first + visible, areas.size)
   for index in first..end {
-    cuts = layout.cuts[index]
-    color: tui.Color = if cuts.is_whole() { :green } else { :red }
-    where_cut = wording.cuts_in_brief(cuts)
+    is_good = not layout.is_flagged(index)
+    color: tui.Color = if is_good { :green } else { :red }
+    problem = match layout.near_folds[index] {
+      some(near) => wording.from_fold(near)
+      none => wording.cuts_in_brief(layout.cuts[index])
+    }
+
     name = tui.truncate(
       areas[index].name,
-      max(frame.columns - 3 - tui.display_width(where_cut), frame.columns / 3),
+      max(frame.columns - 3 - tui.display_width(problem), frame.columns / 3),
     )
-    line = "{wording.mark(cuts.is_whole())} {name} {where_cut}"
+    line = "{wording.mark(is_good)} {name} {problem}"
     style = Style { color, reverse: has_focus and index == app.area }
     frame.put(0, 1 + index - first, tui.truncate(line.trim_end(), frame.columns), style)
   }

@@ -69,3 +69,8 @@ pub fn Layout.of(plan: Plan) -> Layout {
 
   Layout { books, shelf, cuts: area_cuts, near_folds }
 }
+
+// Whether the area at this position is cut, or near a fold.
+pub fn Layout.is_flagged(self, area: Size) -> Bool {
+  not @cuts[area].is_whole() or @near_folds[area] is not none
+}

@@ -119,7 +119,7 @@ fn draw_book(edit frame: Frame, layout: Layout, index: Size, spine: Spine) {
       edit frame,
       spine,
       area,
-      if is_chosen { chosen } else if layout.cuts[number].is_whole() { good } else { bad },
+      if is_chosen { chosen } else if layout.is_flagged(number) { bad } else { good },
     )
   }
 

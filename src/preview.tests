@@ -173,6 +173,14 @@ test "an outline is green if its area is whole, red if it's cut, and yellow if i
   expect color_of("└", with_area(trimmed, height: 12_000)) == bad
 }
 
+test "an area that's near a fold has a cut area's colour, and no mark" {
+  var app = App.new(Plan { ..three_volumes(), fold_margin_mm: 0.801 })
+  expect color_of("Moon", app) == bad and drawn(app) == drawn(App.new(three_volumes()))
+  app.switch_focus()
+  expect color_of("Moon", app) == chosen
+  expect color_of("Moon", App.new(Plan { ..three_volumes(), fold_margin_mm: 0.8 })) == good
+}
+
 test "a title that doesn't fit is red, and so is its label" {
   var app = App { ..App.new(three_volumes()), is_shelf_large: true }
   app.select(1, 0)

@@ -88,6 +88,12 @@ fn spine_problems(plan: Plan, layout: Layout, index: Size) -> Text {
     }
   }
 
+  for number, area in plan.picture.areas {
+    if layout.near_folds[number] is some(near) and near.volume == index {
+      problems.push("{area.name} is {wording.from_fold(near)}")
+    }
+  }
+
   excess = layout.books[index].excess
   if excess != 0 { problems.push(wording.excess_pages(excess)) }
   missing = layout.shelf.missing_rows()

@@ -60,6 +60,23 @@ test "an area is listed beside every gap and every head that cuts it" {
   ]
 }
 
+test "areas near a fold come in their order, after the head cuts and before the page limits" {
+  var plan = every_kind_of_cut()
+  plan.picture.areas.insert(0, Area { name: "Buoy", left: 2700, top: 9000, width: 79, height: 9 })
+  plan.picture.areas.reverse()
+  plan.fold_margin_mm = 1
+  plan.binding.most_pages = 200
+  expect slice_rows(plan)[2][11]
+    == "head cuts Sky; Ship is 0.8 mm from fold; Buoy is 0 mm from fold; 8 pages too many"
+}
+
+test "an area's name that begins a cell doesn't run as a formula" {
+  var plan = three_volumes()
+  plan.picture.areas[0].name = "=1+1"
+  plan.fold_margin_mm = 1
+  expect slice_rows(plan)[2][11] == "'=1+1 is 0.8 mm from fold"
+}
+
 fn whole_number(cell: Str) -> Int { cell.to_int() else panic("{cell} isn't a whole number") }
 
 type Pages = Int where 1 <= it <= 400
@@ -122,6 +139,7 @@ test "the saved files keep the rules" (
 test "each row's problems are the ones that its measurements show" (sketch: Sketch) {
   plan = sketch.plan()
   books = Layout.of(plan).books
+  shelf_width = slice_rows(plan).sum(row => Mm.read(row[5]) else panic("{row[5]} isn't a length"))
   for index, row in slice_rows(plan) {
     (left, top) = (whole_number(row[7]), whole_number(row[9]))
     right = left + whole_number(row[8])
@@ -138,6 +156,17 @@ test "each row's problems are the ones that its measurements show" (sketch: Sket
     }
 
     if row[0] == "spine" {
+      for area in plan.picture.areas {
+        pixels = min(area.left - left, right - area.left - area.width)
+        if pixels < 0 or area.top < top { continue }
+        scaled = shelf_width * pixels
+        if scaled < Mm(plan.fold_margin_mm) * plan.picture.width {
+          var distance: Mm = 0
+          while (distance + 0.1) * plan.picture.width <= scaled { distance += 0.1 }
+          expected.push("{area.name} is {wording.number(distance)} mm from fold")
+        }
+      }
+
       pages = whole_number(row[3])
       if plan.binding.fewest_pages is some(fewest) and pages < fewest {
         expected.push("{(fewest - pages).with_noun("page")} too few")

@@ -260,6 +260,12 @@ test "what's wrong is red, and what's right is green" {
   }
 }
 
+test "an area that's near a fold is red in the list" {
+  var screen = Screen(Plan { ..three_volumes(), fold_margin_mm: 1 })
+  runs = screen.press("").runs().flat_map(row => row)
+  expect runs.first_where(run => run.text.contains("✗ Moon 0.8 mm from fold"))?.style.color == :red
+}
+
 test "a lane that has scrolled into view shows its own book's figures" {
   volumes = List.filled_by(12, i => Volume {
     title: "Part",
@@ -460,7 +466,9 @@ test "the screen gives each book and each area its own verdict" (sketch: Sketch)
 
   for index, area in plan.picture.areas {
     cuts = wording.cuts_in_brief(layout.cuts[index])
-    (listed, verdict) = if cuts.is_empty() {
+    (listed, verdict) = if layout.near_folds[index] is some(near) {
+      ("✗ {area.name} {wording.number(near.distance)} mm from fold", Text("whole"))
+    } else if cuts.is_empty() {
       ("✓ {area.name}", Text("whole"))
     } else {
       ("✗ {area.name} {cuts}", cuts)

@@ -1,5 +1,6 @@
 // The words for measurements and problems, which the screen and the saved files share.
 import ./cuts { Cuts }
+import ./folds { NearFold }
 import ./layout { Layout }
 import ./pages
 import ./plan { Mm, Plan }
@@ -26,6 +27,8 @@ pub fn cuts_in_brief(cuts: Cuts) -> Text {
   if cuts.is_trimmed { places.push("head") }
   if places.is_empty() { "" } else { "cut at {places.join(", ")}" }
 }
+
+pub fn from_fold(near: NearFold) -> Text { "{mm(near.distance)} from fold" }
 
 pub fn title_fit(fit: TitleFit) -> Text {
   claim (result == "title fits") == fit.fits()
