@@ -70,7 +70,7 @@ fn show_at_size(edit app: App, folder: Path, columns: Size, rows: Size) {
     ui.canvas(height: :weighted(5), (edit frame) => lanes.draw(edit frame, app, layout))
   }
 
-  shape_warning(app)
+  has_shape_warning = shape_warning(app)
   match app.notice {
     some(:done(message)) => ui.text(message, style: Style { color: :green })
     some(:warning(message)) => ui.text(message, style: warning)
@@ -98,22 +98,25 @@ fn show_at_size(edit app: App, folder: Path, columns: Size, rows: Size) {
     if needs_saving { app.dialog = :confirm_quit } else { ui.quit() }
   }
 
-  room = dialog_rows(rows, heading_rows)
+  // At 80 by 24, the options only all show if the form can have the row that's kept for the
+  // warning.
+  room = dialog_rows(rows, heading_rows, 3)
+  form_room = if has_shape_warning { room } else { dialog_rows(rows, heading_rows, 2) }
   match app.dialog {
     some(:help) => help_dialog(edit app)
     some(:confirm_quit) => quit_dialog(edit app, folder)
     some(:confirm_overwrite) => overwrite_dialog(edit app, folder)
-    some(:form(form)) => form_dialog(edit app, form, room)
+    some(:form(form)) => form_dialog(edit app, form, form_room)
     some(:searching(_, _)) => search_dialog(edit app)
     some(:proposal(proposal, is_best)) => proposal_dialog(edit app, copy proposal, is_best, room)
     none => {}
   }
 }
 
-// How tall a dialog in the middle of the screen may be, and leave the heading and the warning about
-// the shape in view. On a screen of under 24 rows, the dialog comes first.
-fn dialog_rows(screen_rows: Size, heading_rows: Size) -> Size {
-  max(screen_rows - max(2 * heading_rows, 5), 18)
+// How tall a dialog in the middle of the screen may be, and leave so many rows in view above it and
+// below it. On a screen of under 24 rows, the dialog comes first.
+fn dialog_rows(screen_rows: Size, above: Size, below: Size) -> Size {
+  max(screen_rows - max(2 * above, 2 * below - 1), 18)
 }
 
 // Returns whether everything was saved. If it wasn't, the screen says why.
@@ -293,13 +296,17 @@ fn break_at_commas(list: Str, columns: Size) -> List<Text> {
   }
 }
 
-fn shape_warning(app: App) {
+// Returns whether there is one.
+fn shape_warning(app: App) -> Bool {
   picture = app.plan.picture
   if app.artwork is some(found) and not found.has_shape_of(picture) {
     sizes =
       "picture.ppm is {found.width}×{found.height}, options say {picture.width}×{picture.height}"
     ui.text("The shapes differ: {sizes}.", style: warning)
+    return true
   }
+
+  false
 }
 
 // A lane or the list of areas may have had to shorten these.

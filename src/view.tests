@@ -697,6 +697,17 @@ test "limits can be undone, and stop no move or save" {
   expect screen.app.plan.value == three_volumes()
 }
 
+test "all the options show at 80 by 24, and the last scrolls into view if warnings need the room" {
+  var screen = Screen(three_volumes())
+  text = screen.press("o").text()
+  expect text.contains("│ Title  ") and text.contains("│ Fold margin (mm)  ")
+
+  screen.app.artwork = blank_artwork(150, 110)
+  scrolled = screen.press("\t".repeat(16)).text()
+  expect scrolled.contains("│ Fold margin (mm)  ")
+  expect scrolled.contains("The shapes differ: picture.ppm is 150×110, options say 4000×10000.")
+}
+
 test "a lane says all of a long count of pages" {
   volumes = List.filled(4, Volume { title: "Part" })
   var screen = Screen(Plan { title: "Long", volumes })
