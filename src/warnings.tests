@@ -170,9 +170,9 @@ test "whichever step of a save fails, the reports are marked until one finishes"
   })
 }
 
-fn set_height(height: Int) -> Text { "o\t\t\x15{height}\r" }
+pub fn set_height(height: Int) -> Text { "o\t\t\x15{height}\r" }
 
-fn saved_problems() -> List<Text> {
+pub fn saved_problems() -> List<Text> {
   csv.rows(text_of("set/slices.csv"), ',')[1..].map(row => row[11])
 }
 
