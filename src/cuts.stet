@@ -11,7 +11,7 @@ pub data Cuts {
 
 pub fn Cuts.is_whole(self) -> Bool { @gaps.is_empty() and not @is_trimmed }
 
-spec fn holds(slice: Strip, area: Area) -> Bool {
+pub spec fn holds(slice: Strip, area: Area) -> Bool {
   slice.from <= area.left and area.left + area.width <= slice.to
 }
 
@@ -76,7 +76,7 @@ proof fn held_or_cut(area: Area, shelf: Shelf, picture_width: Int, last: Int) {
   }
 }
 
-proof fn in_order(shelf: Shelf, picture_width: Int, i: Int, j: Int) {
+pub proof fn in_order(shelf: Shelf, picture_width: Int, i: Int, j: Int) {
   require shelf.covers(picture_width) and 0 <= i <= j < shelf.slices.size
   claim shelf.slices[i].from <= shelf.slices[j].from and shelf.slices[i].to <= shelf.slices[j].to
 

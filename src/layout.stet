@@ -49,6 +49,27 @@ pub fn Layout.of(plan: Plan) -> Layout {
     result.cuts[i].is_whole() == cuts.is_on_one_spine(area, result.shelf)
   }
 
+  claim result.near_folds.size == plan.picture.areas.size
+  claim every i, area in plan.picture.areas {
+    (result.near_folds[i] is not none)
+      == (cuts.is_on_one_spine(area, result.shelf)
+        and not folds.is_clear(area, result.shelf, plan.fold_margin_mm, plan.picture.width))
+  }
+
+  claim every i, area in plan.picture.areas {
+    if result.near_folds[i] is some(near) { near.is_exact(area, result.shelf, plan.picture.width) }
+  }
+
+  claim if plan.fold_margin_mm == 0 {
+    every near in result.near_folds { near is none }
+  }
+
+  // An area that isn't flagged is safe, and one that's safe isn't flagged.
+  claim every i, area in plan.picture.areas {
+    result.is_flagged(i)
+      != folds.is_clear(area, result.shelf, plan.fold_margin_mm, plan.picture.width)
+  }
+
   books = plan.volumes.map(volume => {
     pagination = pages.paginate(volume.stories, plan.binding)
     spine = pages.spine_width(pagination.total, plan.binding)

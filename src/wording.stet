@@ -93,13 +93,15 @@ pub fn problems(layout: Layout) -> List<Text> {
   found
 }
 
-// The designer is never told that all is well while an area is cut, a title crosses its margins, a
-// book is outside the limits or the picture stops short of the head, and is never told of a problem
-// that isn't there.
+// The designer is never told that all is well while an area is cut or near a fold, a title crosses
+// its margins, a book is outside the limits or the picture stops short of the head, and is never
+// told of a problem that isn't there.
 pub proof fn no_problems_means_ready_to_print(plan: Plan) {
   spec worked_out = Layout.of(plan)
   claim problems(worked_out).is_empty()
-    == ((every area in plan.picture.areas { cuts.is_on_one_spine(area, worked_out.shelf) })
+    == ((every area in plan.picture.areas {
+      folds.is_clear(area, worked_out.shelf, plan.fold_margin_mm, plan.picture.width)
+    })
       and not worked_out.shelf.is_bare_at_head(plan.binding.spine_height_mm, plan.picture)
       and (every book in worked_out.books {
         pages.is_within_limits(book.pages.total, plan.binding)
@@ -127,6 +129,7 @@ pub proof fn no_problems_means_ready_to_print(plan: Plan) {
 proof fn empty_if_all_is_well(layout: Layout) {
   claim problems(layout).is_empty()
     == ((every cuts in layout.cuts { cuts.is_whole() })
+      and (every near in layout.near_folds { near is none })
       and (every book in layout.books { book.title.fits() })
       and (every book in layout.books { book.excess == 0 })
       and layout.shelf.top_row >= 0)
