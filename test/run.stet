@@ -133,9 +133,27 @@ fn a_search_that_cannot_finish_stops() {
   ])
 }
 
+// 100,000 stories in 500 volumes, each with an area on its spine, and the largest margin.
+fn a_huge_set_is_near_its_folds() {
+  areas = List.filled_by(500, book => {
+    `{"name":"Dot","top":999999,"width":1,"height":1,"left":` + "{2000 * book + 500}}"
+  })
+
+  save_books(
+    500,
+    200,
+    `"fold_margin_mm":10000,"picture":{"width":1000000,"height":1000000,"areas":[`
+      + "{areas.join(",")}]}",
+    _ => 40,
+  )
+  play([("", "500 areas near a fold"), ("f", "none exists"), ("s", "Saved")])
+  check_slices(1, "spine,1,Book 1,8016,0,445.88,198,0,1991,999116,884,Dot is 111.9 mm from fold")
+}
+
 fn main() {
   a_new_set_is_saved_and_opened_again()
   a_huge_set_is_rearranged()
   an_ordinary_set_is_solved()
   a_search_that_cannot_finish_stops()
+  a_huge_set_is_near_its_folds()
 }
