@@ -35,16 +35,12 @@
   on the foot of the spines. If it's too tall its top is trimmed off, and a protected area that the trim
   reaches is flagged.
 - A gap of no width still cuts an area that crosses it. An area that only touches a gap isn't cut.
-- The fold margin is the last option, from 0 to 10,000 mm, and can't be blank. It's saved and can be
-  undone. An older plan has a margin of 0, and its reports aren't stale.
-- A spine's folds are the left and right edges of its slice, even at the ends of the shelf. The head and
-  the foot aren't folds. An area's distance from one is the pixels between them, times the shelf's width,
-  divided by the picture's.
-- An area that's whole on one spine is near a fold if its exact distance from the nearer one is less than
-  the margin. One that's cut, by a gap or the head, is only cut. The margin alters no page count or slice.
-- An area that's near a fold has "N mm from fold" in the list, rounded down to a tenth, and a cut area's
-  colour on the shelf, with no ✗. The heading counts them after the cut areas. In slices.csv they're in
-  their spine's row, in the areas' order, after any head cuts and before the page limits.
+- The fold margin can't be blank. It's saved and can be undone. A margin of 0 is left out of plan.json, so
+  an older plan has that, saves as it did, and has no stale reports.
+- The heading counts the areas near a fold after the cut ones. In slices.csv they're in the areas' order,
+  after any head cuts and before the page limits.
+- At 80×24 the options scroll if the heading has more than two rows, or the warning about picture.ppm
+  shows, so that they hide neither.
 - A title runs down the spine, and is measured by an average letter width that the designer sets. A wide
   character counts as two letters. It breaks only at plain spaces, and a run of them counts as one.
   Titles may overlap protected areas without a flag.

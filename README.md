@@ -21,7 +21,7 @@ to volume 3 and *Dead Reckoning* to volume 5.
 | Tab | Go to the protected areas, and back |
 | `a` `e` `x` | Add, edit or remove a story or an area |
 | `n` `t` `X` | Add, retitle or remove a volume |
-| `o` | Set the picture's size, the section size, the paper, the gap, the lettering, and the fewest and most pages in a book |
+| `o` | Set the picture's size, the section size, the paper, the gap, the lettering, the fewest and most pages in a book, and the fold margin |
 | `v` | Fill the screen with the shelf, and back |
 | `u` `r` | Undo, redo |
 | `s` `q` `?` | Save, quit, help |
@@ -29,13 +29,30 @@ to volume 3 and *Dead Reckoning* to volume 5.
 A spine's title only breaks at a plain space. In a Chinese or Japanese title, type one wherever it may
 break, since a wide space won't do.
 
+## Keeping clear of the folds
+
+A cover can slip a millimetre or two when it's folded round the book. To allow for that, set "Fold
+margin (mm)", the last of the options, to anything from 0 to 10,000. It starts at 0, which lets an area
+touch the edge of its spine.
+
+Every spine has two folds, at the left and right edges of its slice, even at the ends of the shelf. The
+head and the foot aren't folds. An area's distance from a fold is the pixels between them, times the
+shelf's width, divided by the picture's width. If an area is whole on one spine, but less than the margin
+from either fold, that's a problem. Exactly the margin is enough room, and an area that's cut is only cut.
+
+With a margin of 3, the sample's list says "✗ Ship 2.8 mm from fold", and the heading counts "1 area near
+a fold". Volume 2's row in slices.csv says "Ship is 2.8 mm from fold", and on the shelf the Ship is
+outlined in red, with no ✗. The distance is shown rounded down to a tenth, but compared exactly.
+
+The margin never stops a move or a save, and alters no page count or slice.
+
 ## Finding an arrangement
 
-`f` looks for moves that leave no problems of any kind, including books outside your page limits. It
-never moves a pinned story or empties a volume, and it puts moved stories at the end of their new
-volumes. The best arrangement moves the fewest stories, then has the least difference between the
-thickest and thinnest books, and then moves the fewest pages. Enter applies the proposal, as one step
-for undo, and Esc leaves everything as it was.
+`f` looks for moves that leave no problems of any kind, including areas near a fold and books outside
+your page limits. It never moves a pinned story or empties a volume, and it puts moved stories at the end
+of their new volumes. The best arrangement moves the fewest stories, then has the least difference
+between the thickest and thinnest books, and then moves the fewest pages. Enter applies the proposal, as
+one step for undo, and Esc leaves everything as it was.
 
 The search has limits:
 
@@ -84,8 +101,13 @@ For any plan that the program accepts, whenever the calculation returns:
   pixel of its true place.
 - A book is flagged exactly when it's outside the page limits, and the pages that it lacks or has over
   are exact.
-- A protected area is flagged exactly when it isn't whole on one spine. Its cuts are just the gaps
+- A protected area counts as cut exactly when it isn't whole on one spine. Its cuts are just the gaps
   that run through it, from left to right, and the head of the spines if it reaches above that.
+- An area is near a fold exactly when it's whole on one spine and less than the margin from one of that
+  spine's folds, which is never with a margin of 0. Its spine is the right one, and its distance is the
+  true one, rounded down to a tenth.
+- An area that isn't flagged is whole on one spine and at least the margin from both of its folds, and
+  no such area is flagged.
 - A book's title lines have the words of its own volume's title, whole and in order. A line only ends
   where the next word wouldn't fit, and only a single word can overrun. Words are what plain
   spaces separate.
@@ -95,10 +117,10 @@ For any plan that the program accepts, whenever the calculation returns:
 
 Of the words that the designer is given:
 
-- The heading's list of problems is empty exactly when every area is whole on one spine, every title
-  fits, every book is within the page limits and the picture lacks no whole row below the head of the
-  spines. Otherwise it has the right count of cut areas, of titles, of thin and thick books and of
-  missing rows.
+- The heading's list of problems is empty exactly when every area is whole on one spine and at least
+  the margin from its folds, every title fits, every book is within the page limits and the picture
+  lacks no whole row below the head of the spines. Otherwise it has the right count of cut areas, of
+  areas near a fold, of titles, of thin and thick books and of missing rows.
 - An area's "cut at …" names all of its cuts, and a gap's entry in slices.csv names all the areas that
   it cuts. Neither names any other.
 - These proofs stop at the words. Putting them on the screen, or in the right row of slices.csv, is
@@ -132,10 +154,11 @@ Of changes and files:
 - That the same story stays selected after a proposal, and that an edit keeps a pin.
 - The warning about picture.ppm's shape, and that no warning hides another at 80×24.
 - The text of the saved files, apart from a gap's list of cuts. That includes a spine's problems in
-  slices.csv, such as "head cuts" or a short picture. Each cell, and each entry of the contents, is
-  checked on generated sets.
-- The count of spare pages, and the wording of how much too big a title is, or how many pages too few or
-  too many a book has.
+  slices.csv, such as "head cuts", an area near a fold or a short picture. Each cell, and each entry of
+  the contents, is checked on generated sets.
+- The count of spare pages, and the wording of how much too big a title is, how far an area is from a
+  fold, or how many pages too few or too many a book has.
+- That the fold margin alters no page count, slice or cut.
 - The forms, and reading the files.
 - Saving through crashes and failing disks, and by two copies at once; the "unsaved" warning; and
   keeping unsaved work after Ctrl-C or a signal, however many follow.
