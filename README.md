@@ -89,71 +89,82 @@ of the head of the spines by that many, which counts as a problem.
 
 ## What's proved
 
-For any plan that the program accepts, whenever the calculation returns:
+These hold for any plan that the program accepts. The proofs stop at the figures and the words: putting
+them on the screen or in the right place in a file is only tested, and so is which key does what.
+
+Pages and slices:
 
 - Every story has all of its pages in one run, shares none of them, and starts on the first
   right-hand page that's free.
 - The contents have room for every story, and take no page more than they need. An empty volume has
-  one.
+  one contents page.
 - Each volume's page count is a multiple of the section size, with no section to spare, and its spine
   is as wide as its leaves and covers.
-- The slices and gaps cover the picture's width exactly, with no overlap. Each edge is within half a
-  pixel of its true place.
 - A book is flagged exactly when it's outside the page limits, and the pages that it lacks or has over
   are exact.
-- A protected area counts as cut exactly when it isn't whole on one spine. Its cuts are just the gaps
-  that run through it, from left to right, and the head of the spines if it reaches above that.
-- An area is near a fold exactly when it's whole on one spine and less than the margin from one of that
-  spine's folds, which is never with a margin of 0. Its spine is the right one, and its distance is the
-  true one, rounded down to a tenth.
-- An area that isn't flagged is whole on one spine and at least the margin from both of its folds, and
-  no such area is flagged.
-- A book's title lines have the words of its own volume's title, whole and in order. A line only ends
-  where the next word wouldn't fit, and only a single word can overrun. Words are what plain
-  spaces separate.
+- The slices and gaps cover the picture's width exactly, with no overlap. Each edge is rounded to the
+  nearest pixel, and cuts and folds are judged from those rounded edges.
+
+Protected areas:
+
+- An area that isn't flagged is whole on one spine and at least the margin from both of its folds. An
+  area like that is never flagged.
+- An area is cut exactly when it isn't whole on one spine. Its "cut at …" names just the gaps that run
+  through it, from left to right, and the head of the spines if it reaches above that. A gap's list of
+  cuts, for slices.csv, names just the areas that the gap runs through.
+- An area is near a fold exactly when it's whole on one spine but less than the margin from a fold,
+  which never happens with a margin of 0. The right spine is found, and the right distance, rounded down
+  to a tenth of a millimetre.
+
+Titles:
+
+- A spine's lines have the words of its volume's title, whole and in order. A line only ends where the
+  next word wouldn't fit, and only a single word can overrun.
 - A title is said to fit exactly when those lines stay inside the spine's margins, and the room that's
-  found to be spare or missing is exact. A line's length is an estimate, from the average letter width
-  and the Unicode library's count of its letters.
+  spare or missing is worked out exactly. But a line's length is an estimate: its count of letters, from
+  the Unicode library, times your average letter width. A title of broad letters may not fit in print.
 
-Of the words that the designer is given:
+The heading:
 
-- The heading's list of problems is empty exactly when every area is whole on one spine and at least
-  the margin from its folds, every title fits, every book is within the page limits and the picture
-  lacks no whole row below the head of the spines. Otherwise it has the right count of cut areas, of
-  areas near a fold, of titles, of thin and thick books and of missing rows.
-- An area's "cut at …" names all of its cuts, and a gap's entry in slices.csv names all the areas that
-  it cuts. Neither names any other.
-- These proofs stop at the words. Putting them on the screen, or in the right row of slices.csv, is
-  only tested. A narrow screen shortens them, with an ellipsis.
+- Its list of problems is empty exactly when no area is flagged, every title fits, every book is within
+  the page limits and the picture isn't a whole row short of the head of the spines.
+- Otherwise it has the right count of cut areas, of areas near a fold, of titles that are too big, of thin
+  and thick books and of missing rows.
 
-Of changes and files:
+Changes:
 
-- Moving a story puts it in the lane that it was sent to, as near to the row as it can go, keeps the
-  cursor on it, and loses, doubles or reorders no other. It changes nothing else in the plan. A pinned
-  story that's sent sideways only gets a notice. Which key sends it which way is only tested.
-- A proposal makes just the moves in its list. Moved stories go to the end in their order along the
-  shelf, the rest keep theirs, and nothing else changes. Applying it gives that plan, as one step for
-  undo. Putting the list on the screen is only tested.
-- Recording a change keeps the plan as it was, undo goes back to that, and redo returns from there.
-  With nowhere to go they do nothing, and neither changes what counts as saved. That every key's change
-  gets recorded is only tested.
+- Moving a story puts it in the volume that it was sent to, as near to the row as it can go, and keeps it
+  selected. No other story is lost, doubled or reordered, and nothing else in the plan changes. A pinned
+  story that's sent sideways stays where it is, with a notice.
+- A proposal makes just the moves in its list, as one step for undo. Moved stories go to the end of their
+  new volumes, in their order along the shelf. The rest keep their order, and nothing else changes. It
+  isn't proved that you see the list before Enter applies it (see REVIEWS.md).
+- Undo brings back the plan from before the last recorded change, and redo brings back the change. With
+  nothing to undo or redo they do nothing, and neither alters what counts as saved. That every key's
+  change gets recorded is only tested.
+
+Files:
+
 - Only a save, and the rescue of unsaved work, change any file. A rescue never replaces one.
-- Unless it's told to overwrite, a save takes a lock and reads the saved plan before it changes a file.
-  It only goes on if there's no plan, or the one that it expected, or the one that it's saving. That it
-  holds the lock to the end, expects the right plan and only overwrites after Ctrl-O is only tested.
+- A save doesn't overwrite someone else's plan.json unless you say so. The proved part is that it takes a
+  lock and looks for a saved plan before it changes a file, and stops if it finds one that's neither the
+  plan it expected nor the one it's saving. The rest is only tested: that it locks and reads the right
+  files, keeps the lock to the end, expects the right plan and only overwrites after Ctrl-O.
 - A save that fails marks the reports as stale, and one that finishes clears the mark. Calling a save
-  off, recording a change, undo and redo leave it as it was. Finding stale reports at the start, showing
-  the mark and asking before quitting are only tested.
+  off, changing the plan, undo and redo leave the mark as it was. Finding stale reports at the start, and
+  asking before you quit with them, are only tested.
 
 ## What's only tested
 
-- The screen and its preview. The shelf's ✗ marks are compared with a plain model on generated sets,
-  and so is what the keys do to the stories and volumes.
+- The screen and its preview, where words that don't fit are shortened with an ellipsis. The shelf's ✗
+  marks are compared with a plain model on generated sets, and so is what the keys do to the stories and
+  volumes.
 - The search: that an unmarked proposal is the best, that "none exists" is true, and that it stops in
   time. It's compared with trying every arrangement, on generated sets of up to nine stories.
 - That the same story stays selected after a proposal, and that an edit keeps a pin.
 - The warning about picture.ppm's shape, and that no warning hides another at 80×24.
-- The text of the saved files, apart from a gap's list of cuts. That includes a spine's problems in
+- That plan.json holds your plan, and opens again as it was.
+- The text of the reports, apart from a gap's list of cuts. That includes a spine's problems in
   slices.csv, such as "head cuts", an area near a fold or a short picture. Each cell, and each entry of
   the contents, is checked on generated sets.
 - The count of spare pages, and the wording of how much too big a title is, how far an area is from a
@@ -170,4 +181,5 @@ Every proposal is checked before it's shown: it leaves no problems, moves no pin
 no volume. It's proved that no proposal can skip that check, but not that the search always passes it.
 
 Numbers and titles are checked as they come in. Arithmetic is checked for overflow, and positions in
-lists for range. Nothing proves that those last checks never fail.
+lists for range. Nothing proves that those last checks never fail, and the proofs only speak of
+calculations that finish.
