@@ -7,7 +7,7 @@ import ./warnings {
 }
 
 // Returns the lines of the proposal on the screen, with a semicolon between each.
-fn proposed(screen: Str) -> Text {
+pub fn proposed(screen: Str) -> Text {
   inside = screen.cut_text("╭").1 else return "no proposal"
   rows = inside.cut_text("Enter apply").0.lines()
   lines = rows[1..rows.size - 1].map(row => row.char_list()[10..70].map(char => "{char}").join(""))
@@ -18,7 +18,7 @@ fn volumes(pages: [Int]) -> Text {
   List.filled_by(pages.size, i => "Volume {i + 1}: {pages[i]} pages").join("; ")
 }
 
-fn saved_plan(program: HostProcess) -> Plan {
+pub fn saved_plan(program: HostProcess) -> Plan {
   expect press(program, "s").contains("Saved")
   Plan.from_json(text_of("set/plan.json"))
 }

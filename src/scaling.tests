@@ -1,0 +1,73 @@
+// These tests run the real main, and change the picture's size on its screen of 80 by 24.
+import server/scenarios { HostProcess }
+import ./finding { proposed, saved_plan }
+import ./samples { sea_stories }
+import ./warnings { escape, heading, in_sample, press, start }
+
+const scaled = "The protected areas were scaled with the picture."
+const not_scaled = "The protected areas weren't scaled, and need checking."
+
+fn set_size(width: Int, height: Int) -> Text { "o\t\x15{width}\t\x15{height}\r" }
+
+fn saved_areas(program: HostProcess) -> List<Text> {
+  saved_plan(program).picture.areas.map(area => {
+    "{area.name} {area.left}, {area.top}, {area.width}, {area.height}"
+  })
+}
+
+test "a sharper scan has the same problems and the same answer, and is one step for undo"
+    with scenarios {
+  in_sample(() => {
+    program = start()
+    screen = press(program, set_size(6000, 4400))
+    expect screen.contains("✗ Whale cut at 3|4") and screen.contains(scaled)
+    expect heading(screen).ends_with("✗ 1 area cut, 1 title too big")
+    areas = saved_areas(program)
+    expect areas[0] == "Moon 260, 660, 720, 720" and areas[2] == "Whale 3120, 3120, 1040, 840"
+
+    expect proposed(press(program, "f")).starts_with(
+      "Eight Bells from 4 to 1; The Lamp Trimmer from 4 to 3; Dead Reckoning from 4 to 5; Volume"
+    )
+    _ = press(program, escape)
+    _ = press(program, "u")
+    expect saved_plan(program) == sea_stories()
+  })
+}
+
+test "on a smaller picture, each edge is rounded outwards" with scenarios {
+  in_sample(() => {
+    program = start()
+    screen = press(program, set_size(1000, 733))
+    expect heading(screen).contains("✗ 1 area cut") and screen.contains("✗ Whale cut")
+    expect saved_areas(program) == [
+      "Moon 43, 109, 121, 121",
+      "Ship 230, 253, 174, 241",
+      "Whale 520, 519, 174, 141",
+      "Lighthouse 873, 159, 87, 321",
+    ]
+  })
+}
+
+test "the areas only scale if both sides change, and the shape is within a pixel" with scenarios {
+  in_sample(() => {
+    program = start()
+    expect press(program, set_size(6000, 4401)).contains(scaled)
+    expect saved_areas(program)[0] == "Moon 260, 660, 720, 721"
+
+    for (width, height) in [(6000, 4402), (3000, 2199)] {
+      expect press(program, "u" + set_size(width, height)).contains(not_scaled)
+      expect saved_areas(program)[0] == "Moon 130, 330, 360, 360"
+    }
+
+    expect press(program, "u" + set_size(1000, 700)).contains("must be enough to hold Ship.")
+  })
+}
+
+test "there's no notice about scaling unless the size changes and there are areas" with scenarios {
+  in_sample(() => {
+    set_gap = "o{"\t".repeat(8)}\x153\r"
+    keys = each(set_gap, "\txxxx" + set_size(6000, each(4400, 4402)))
+    screen = press(start(), keys)
+    expect heading(screen).contains("unsaved") and not screen.contains("scaled")
+  })
+}
