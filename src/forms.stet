@@ -2,7 +2,7 @@
 import unicode
 import ./plan {
   Area, Binding, Count, Lettering, Mm, Offset, Picture, Place, Plan, SectionSize, Story, Title,
-  Volume,
+  Volume, is_rescan, marks_the_same,
 }
 import ./wording
 
@@ -105,6 +105,16 @@ fn limit_entry(field: Field, limit: Count?) -> Entry {
 
 // Returns the plan as the form would leave it, or fails with the first mistake.
 pub fn Form.applied_to(self, take plan: Plan) -> Plan {
+  // Only an area's own form changes what it marks, unless the picture takes another shape or only
+  // one side changes. Then it stays at its pixels.
+  claim if succeeds and @subject is not :new_area | :area(_) {
+    if is_rescan(old plan.picture, result.picture) {
+      marks_the_same(old plan.picture, result.picture)
+    } else {
+      result.picture.areas == old plan.picture.areas
+    }
+  }
+
   match @subject {
     :new_story(place) => plan.volumes[place.volume].stories.insert(place.row, @story())
     :story(place) => {
