@@ -24,6 +24,8 @@
     story to another volume.
 12. I'm told that none exists only when that's true, and a proposal that isn't marked is the best.
 13. With a fold margin of 0, every answer is what it would be if there were no such option.
+14. After the picture is scaled, every area still covers all that it marked, with less than a pixel extra
+    on each side.
 
 ## Other rules
 
@@ -65,7 +67,7 @@
 - Esc during a search stops it as if its time were up, and shows what it has found. A second Esc closes
   the proposal.
 - Only an empty volume can be removed, and never the last one.
-- Areas have to be inside the picture. Changing the picture's size doesn't move or scale them.
+- Areas have to be inside the picture.
 - The screen warns, with both sizes, for as long as picture.ppm and the options disagree in shape. They
   agree if the options' size, scaled in proportion to picture.ppm's width or to its height, comes within
   one pixel of its other side, inclusive. The warning isn't one of the heading's problems, changes no

@@ -29,6 +29,16 @@ to volume 3 and *Dead Reckoning* to volume 5.
 A spine's title only breaks at a plain space. In a Chinese or Japanese title, type one wherever it may
 break, since a wide space won't do.
 
+## Changing the picture's size
+
+If the options change both the width and the height, and the shape is the same, the protected areas scale
+with the picture. The shape is the same if the old size, scaled in proportion to the new width or height,
+comes within one pixel of the other new side, inclusive. Left and right edges scale as the width does, and
+top and bottom edges as the height does, each rounded outwards to a pixel. It's all one step for undo.
+
+Any other change of size leaves the areas at their pixels, and is refused if they wouldn't fit. If there
+are areas, a notice says which happened. Opening a plan scales nothing.
+
 ## Keeping clear of the folds
 
 A cover can slip a millimetre or two when it's folded round the book. To allow for that, set "Fold
@@ -115,6 +125,8 @@ Protected areas:
 - An area is near a fold exactly when it's whole on one spine but less than the margin from a fold,
   which never happens with a margin of 0. The right spine is found, and the right distance, rounded down
   to a tenth of a millimetre.
+- If the options accept a new width and a new height in the same shape, every area still covers all that
+  it marked, with less than a pixel extra on each side. Otherwise they leave the areas at their pixels.
 
 Titles:
 
@@ -162,6 +174,7 @@ Files:
 - The search: that an unmarked proposal is the best, that "none exists" is true, and that it stops in
   time. It's compared with trying every arrangement, on generated sets of up to nine stories.
 - That the same story stays selected after a proposal, and that an edit keeps a pin.
+- Which changes of the picture's size are refused, and the notice about whether the areas were scaled.
 - The warning about picture.ppm's shape, and that no warning hides another at 80×24.
 - That plan.json holds your plan, and opens again as it was.
 - The text of the reports, apart from a gap's list of cuts. That includes a spine's problems in

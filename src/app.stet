@@ -2,7 +2,7 @@
 import ./artwork { Artwork }
 import ./forms { Form, Subject }
 import ./layout { Layout }
-import ./plan { Place, Plan, Story }
+import ./plan { Picture, Place, Plan, Story }
 import ./proposal { Proposal }
 import ./search { Search }
 import ./wording
@@ -170,12 +170,24 @@ pub fn App.submit(edit self, form: Form) {
   }
 
   @dialog = none
+  @notice = scaling_notice(@plan.picture, changed.picture)
   @change_to(changed)
   match form.subject {
     :new_story(place) => @cursor = place
     :new_volume(index) => @select(index, 0)
     :new_area => @select_area(@plan.picture.areas.size - 1)
     :story(_) | :volume(_) | :area(_) | :options => {}
+  }
+}
+
+// Says what became of the areas, if the picture's size has changed.
+fn scaling_notice(before: Picture, after: Picture) -> Notice? {
+  if after.areas.is_empty() or (after.width, after.height) == (before.width, before.height) {
+    none
+  } else if before.scales_to(after.width, after.height) {
+    :done("The protected areas were scaled with the picture.")
+  } else {
+    :warning("The protected areas weren't scaled, and need checking.")
   }
 }
 

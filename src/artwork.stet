@@ -62,13 +62,6 @@ fn level(samples: [u8], index: Int, brightest: plan.Count) -> u8 {
   u8(min(value, brightest) * 255 / brightest)
 }
 
-// Whether the picture, scaled in proportion to this width or to this height, comes within a pixel
-// of the other side. Each comparison is multiplied out, so that nothing is rounded.
-pub fn Artwork.has_shape_of(self, picture: plan.Picture) -> Bool {
-  difference = (picture.height * @width - picture.width * @height).abs()
-  difference <= picture.width or difference <= picture.height
-}
-
 // `x` and `y` run from 0 to 1, from the top left corner.
 pub fn Artwork.color_at(self, x: F64, y: F64) -> Rgb {
   column = (x * F64(@width)).floor().to_int_clamped(0, @width - 1)

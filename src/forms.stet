@@ -127,7 +127,7 @@ pub fn Form.applied_to(self, take plan: Plan) -> Plan {
     :area(index) => plan.picture.areas[index] = @area(plan.picture)
     :options => {
       plan.title = @title(:title)
-      plan.picture = @picture(plan.picture.areas)
+      plan.picture = @picture(plan.picture)
       plan.binding = @binding()
       plan.lettering = @lettering()
       plan.binding = @with_limits(plan.binding)
@@ -160,16 +160,26 @@ fn Form.area(self, picture: Picture) -> Area {
   area
 }
 
-fn Form.picture(self, areas: [Area]) -> Picture {
+fn Form.picture(self, take before: Picture) -> Picture {
+  claim if succeeds {
+    if is_rescan(before, result) {
+      marks_the_same(before, result)
+    } else {
+      result.areas == before.areas
+    }
+  }
+
   (width, height) = (@count(:picture_width), @count(:picture_height))
-  for area in areas {
+  if before.scales_to(width, height) { return before.scaled(width, height) }
+
+  for area in before.areas {
     if area.left + area.width > width { fail must_be(:picture_width, "enough to hold {area.name}") }
     if area.top + area.height > height {
       fail must_be(:picture_height, "enough to hold {area.name}")
     }
   }
 
-  Picture { width, height, areas }
+  Picture { width, height, areas: before.areas }
 }
 
 fn Form.binding(self) -> Binding {

@@ -299,7 +299,7 @@ fn break_at_commas(list: Str, columns: Size) -> List<Text> {
 // Returns whether there is one.
 fn shape_warning(app: App) -> Bool {
   picture = app.plan.picture
-  if app.artwork is some(found) and not found.has_shape_of(picture) {
+  if app.artwork is some(found) and not picture.has_shape(found.width, found.height) {
     sizes =
       "picture.ppm is {found.width}×{found.height}, options say {picture.width}×{picture.height}"
     ui.text("The shapes differ: {sizes}.", style: warning)
