@@ -1,0 +1,56 @@
+// These tests run the real main, and do what its screen of 80 by 24 says about rescued work.
+import file_details
+import io
+import system { FileTime }
+import server/scenarios { write_file }
+import ./finding { saved_plan }
+import ./warnings { ctrl_c, escape, exit_after, in_sample, press, start, text_of }
+
+const newer = "The saved plan is newer, and would be replaced."
+
+fn rename_to_plan(name: Str) {
+  scenarios.main_host().run_function(() => io.rename("set/{name}", "set/plan.json"))
+}
+
+fn set_modified(name: Str, nanoseconds: Int) {
+  time = FileTime.from_seconds(1_000_000_000, nanoseconds)
+  scenarios.main_host().run_function(() => file_details.set_times("set/{name}", time, time))
+}
+
+test "the notice says to quit first, and when later work has been saved" with scenarios {
+  in_sample(() => {
+    expect exit_after(start(), "L" + ctrl_c) == 130
+    program = start()
+    screen = press(program, "")
+    expect screen.contains("To use unsaved-1.json, quit first, then rename it to plan.json.")
+    expect not screen.contains("newer")
+
+    scenarios.wait(3s)
+    expect exit_after(program, "Jsq") == 0
+    expect press(start(), "").contains(newer)
+
+    if each(false, true) {
+      scenarios.remove_file("set/plan.json")
+    } else {
+      for name in ["plan.json", "unsaved-1.json"] { set_modified(name, 0) }
+    }
+
+    later = press(start(), "")
+    expect later.contains("unsaved-1.json") and not later.contains("newer")
+  })
+}
+
+test "if the rescue is renamed while the program is open, s says how to open it" with scenarios {
+  in_sample(() => {
+    expect exit_after(start(), "L" + ctrl_c) == 130
+    program = start()
+    _ = press(program, "")
+    rename_to_plan("unsaved-1.json")
+    expect press(program, "s")
+      .contains("To open the changed plan, quit without saving and start again.")
+
+    _ = press(program, escape)
+    expect exit_after(program, "qd") == 0
+    expect saved_plan(start()).volumes[1].stories[0].title == "The Pilot's Daughter"
+  })
+}
