@@ -4,7 +4,9 @@ import io
 import system { FileTime }
 import server/scenarios { write_file }
 import ./finding { saved_plan }
-import ./warnings { ctrl_c, escape, exit_after, in_sample, press, start, text_of }
+import ./plan { Plan }
+import ./samples { sea_stories }
+import ./warnings { ctrl_c, escape, exit_after, heading, in_sample, press, start }
 
 const newer = "The saved plan is newer, and would be replaced."
 
@@ -52,5 +54,39 @@ test "if the rescue is renamed while the program is open, s says how to open it"
     _ = press(program, escape)
     expect exit_after(program, "qd") == 0
     expect saved_plan(start()).volumes[1].stories[0].title == "The Pilot's Daughter"
+  })
+}
+
+type Tick = Int where 0 <= it <= 3
+type Ticks = List<Tick> where 1 <= it.size <= 3
+
+// Each file was modified at its own tick, so the highest number needn't be the latest.
+test "doing as the notice says opens the rescue, and never replaces later work unawares" (
+  saved_at: Tick?,
+  rescued_at: Ticks,
+) with scenarios {
+  in_sample(() => {
+    if saved_at is some(tick) {
+      set_modified("plan.json", tick)
+    } else {
+      scenarios.remove_file("set/plan.json")
+    }
+
+    for index, tick in rescued_at {
+      name = "unsaved-{index + 1}.json"
+      write_file("set/{name}", Plan { ..sea_stories(), title: "Rescue {index + 1}" }.to_json())
+      set_modified(name, tick)
+    }
+
+    var program = start()
+    notice = press(program, "")
+    is_later = saved_at is some(tick) and tick > rescued_at[rescued_at.size - 1]
+    expect notice.contains(newer) == is_later and notice.contains("newer") == is_later
+
+    quits = notice.contains("quit first")
+    if quits { expect exit_after(program, "q") == 0 }
+    rename_to_plan("unsaved-{rescued_at.size}.json")
+    if quits { program = start() }
+    expect heading(press(program, "")).starts_with("Rescue {rescued_at.size} ")
   })
 }
