@@ -26,6 +26,7 @@
 13. With a fold margin of 0, every answer is what it would be if there were no such option.
 14. After the picture is scaled, every area still covers all that it marked, with less than a pixel extra
     on each side.
+15. Neither a signal nor doing what the screen tells me loses work that I haven't chosen to give up.
 
 ## Other rules
 
@@ -88,14 +89,16 @@
 - A rescue takes the number after the highest that's there. If the folder can't be listed, or that name
   would be too long for a file, it takes the lowest that's free.
 - If the folder has any unsaved-N.json, the program starts with a notice that names the one with the
-  highest N, counts them if there are several, and says to rename it to plan.json. N is any run of
-  digits. The first key clears the notice and does its usual job. Those files are never changed or
-  removed. If the folder can't be listed, the program still starts, and the notice says so.
+  highest N, counts them if there are several, and says to quit and then rename it to plan.json. N is
+  any run of digits. The first key clears the notice and does its usual job. Those files are never changed
+  or removed. If the folder can't be listed, the program still starts, and the notice says so.
+- If plan.json was modified later than the rescue that's named, the notice adds that the saved plan is
+  newer, and would be replaced. If a time can't be read, it says that it may be newer.
 - If a save fails or is called off before the plan is safe, the plan counts as unsaved until the next
   one, even after undo, since plan.json may have changed.
 - A save asks before it overwrites a plan.json that someone else has changed. Only Ctrl-O says yes, so
   that keys that were typed ahead can't. A save needn't recognise its own failed attempt, and may ask about
-  that too.
+  that too. The question adds that quitting without saving, and starting again, opens the changed plan.
 - A save replaces contents.txt and slices.csv with ordinary new files, without asking, even if they were
   links. One that fails may leave those two missing, but never leaves old ones beside a new plan.
 - The heading says "stale reports" if, at the start, either report exists but is unreadable or isn't

@@ -85,7 +85,7 @@ The search has limits:
 | picture.ppm | The artwork for the preview, if you supply it, as a binary PPM. A small copy will do, since measurements go by the size in the options. The screen warns if the two differ in shape. |
 | contents.txt | Written at each save: every volume's contents pages, with form feeds between them. |
 | slices.csv | Written at each save: every spine and gap, in millimetres and in the picture's pixels, with any problem that it has. |
-| unsaved-N.json | Work that was rescued when the program was interrupted. Each start points it out, until you rename it to plan.json to use it, or remove it. |
+| unsaved-N.json | Work that was rescued when the program was interrupted. Each start points it out while it's there, and says if the saved plan is newer. To use it, quit and then rename it to plan.json, which replaces the saved plan. |
 
 A save replaces contents.txt and slices.csv with ordinary new files, even if they were links. They
 don't keep their permissions, and a file that one of them linked to keeps its old figures.

@@ -141,6 +141,12 @@ pub fn rescued_names(folder: Path) -> List<Text> {
   numbered.sorted().map(((_, _, name)) => name)
 }
 
+// Whether plan.json was modified later than the file of this name. It wasn't if either is missing.
+pub fn is_plan_newer_than(name: Str, folder: Path) -> Bool {
+  saved = io.stat("{folder}/plan.json") else return false
+  io.stat("{folder}/{name}") is some(other) and saved.modified > other.modified
+}
+
 // Returns the digits of N in unsaved-N.json, less any zeros in front, or none for any other name.
 fn rescue_number(name: Str) -> Str? {
   digits = try (try name.strip_prefix("unsaved-")).strip_suffix(".json")

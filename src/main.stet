@@ -53,7 +53,14 @@ fn rescue_notice(folder: Path) -> Notice? {
 
   highest = try names.last()
   count = if names.size == 1 { "a rescued plan" } else { "{names.size} rescued plans" }
-  :warning("Found {count}. To use {highest}, rename it to plan.json.")
+  advice = "Found {count}.\nTo use {highest}, quit first, then rename it to plan.json."
+  is_newer = files.is_plan_newer_than(highest, folder) catch io.Error(_) {
+    return :warning("{advice}\nThe saved plan may be newer, and would be replaced.")
+  }
+
+  :warning(
+    if is_newer { "{advice}\nThe saved plan is newer, and would be replaced." } else { advice }
+  )
 }
 
 fn main() -> u8 {

@@ -42,6 +42,17 @@ test "the notice says to quit first, and when later work has been saved" with sc
   })
 }
 
+test "if the rescue's time can't be read, the notice says that the plan may be newer"
+    with scenarios {
+  in_sample(() => {
+    scenarios.main_host().run_function(() => {
+      file_details.make_symlink("unsaved-1.json", "set/unsaved-1.json")
+    })
+
+    expect press(start(), "").contains("The saved plan may be newer, and would be replaced.")
+  })
+}
+
 test "if the rescue is renamed while the program is open, s says how to open it" with scenarios {
   in_sample(() => {
     expect exit_after(start(), "L" + ctrl_c) == 130

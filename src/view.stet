@@ -241,7 +241,8 @@ fn quit_dialog(edit app: App, folder: Path) {
 
 // This appears unasked, so it's answered by a key that the designer wouldn't be typing anyway.
 fn overwrite_dialog(edit app: App, folder: Path) {
-  ui.dialog("overwrite", "plan.json has been changed by someone else", width: :fixed(60), () => {
+  ui.dialog("overwrite", "plan.json has been changed by someone else", width: :fixed(66), () => {
+    ui.text("To open the changed plan, quit without saving and start again.")
     if ui.is_pressed(:char('o'), mods: :ctrl, help: "overwrite their changes") {
       _ = save(edit app, folder, :anything)
     }

@@ -380,7 +380,9 @@ test "no dialog, and no notice however long, hides the heading or the warning ab
   var screen = Screen(plan)
   screen.app.has_stale_reports = true
   screen.app.artwork = blank_artwork(150, 110)
-  keys = each("x", "?", "q", "o\tx\r")
+  io.make_folders("set")
+  io.save("set/plan.json", "someone else's")
+  keys = each("x", "?", "q", "s", "o\tx\r")
   text = screen.press(keys).text()
   expect text.contains("stale reports")
   expect text.contains(if keys == "x" { "✗ picture 416 px short" } else { "✓ no problems" })

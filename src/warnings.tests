@@ -271,14 +271,17 @@ test "the screen gives both sizes while the options aren't the picture's shape" 
   })
 }
 
+fn rescue_advice(count: Str, name: Str) -> Text {
+  "Found {count}.\nTo use {name}, quit first, then rename it to plan.json."
+}
+
 test "work that was rescued when the terminal closed is named at the next start" with scenarios {
   in_sample(() => {
     program = start()
     _ = press(program, "L")
     program.signal(:hup)
     expect program.wait_for_exit(10s) is not none
-    expect press(start(), "")
-      .contains("Found a rescued plan. To use unsaved-1.json, rename it to plan.json.")
+    expect press(start(), "").contains(rescue_advice("a rescued plan", "unsaved-1.json"))
   })
 }
 
@@ -287,7 +290,7 @@ test "the next start names the newest work, though a lower number was free" with
     write_file("set/unsaved-2.json", "two")
     expect exit_after(start(), "L" + ctrl_c) == 130
     expect Plan.from_json(text_of("set/unsaved-3.json")).volumes[1].stories.size == 7
-    expect press(start(), "").contains("Found 2 rescued plans. To use unsaved-3.json, rename it")
+    expect press(start(), "").contains(rescue_advice("2 rescued plans", "unsaved-3.json"))
   })
 }
 
@@ -296,7 +299,7 @@ test "the first key clears the notice and does its job, and rescued files stay" 
     write_file("set/unsaved-2.json", "two")
     write_file("set/unsaved-10.json", "ten")
     program = start()
-    expect press(program, "").contains("Found 2 rescued plans. To use unsaved-10.json, rename it")
+    expect press(program, "").contains(rescue_advice("2 rescued plans", "unsaved-10.json"))
     screen = press(program, "j")
     expect not screen.contains("unsaved") and screen.contains("Low Water: volume 1")
 
@@ -308,14 +311,16 @@ test "the first key clears the notice and does its job, and rescued files stay" 
 test "every warning can be read in full, all at once" with scenarios {
   in_sample(() => {
     expect exit_after(start(), "sq") == 0
-    write_file("set/plan.json", text_of("set/plan.json").replace("2200", "2085"))
     write_file("set/unsaved-1.json", "")
+    scenarios.wait(3s)
+    write_file("set/plan.json", text_of("set/plan.json").replace("2200", "2085"))
     screen = press(start(), "")
     for warning in [
       "stale reports",
       "✗ 1 area cut, 1 title too big, picture 1 px short",
       "The shapes differ: picture.ppm is 150×110, options say 3000×2085.",
-      "Found a rescued plan. To use unsaved-1.json, rename it to plan.json.",
+      rescue_advice("a rescued plan", "unsaved-1.json"),
+      "The saved plan is newer, and would be replaced.",
     ] {
       expect screen.contains(warning)
     }
@@ -348,7 +353,7 @@ test "the notice names the rescued file with the highest number, and counts them
     screen = press(program, "").words().list().join(" ")
     if names.last() is some(highest) {
       count = if names.size == 1 { "a rescued plan" } else { "{names.size} rescued plans" }
-      expect screen.contains("Found {count}. To use {highest}, rename it to plan.json.")
+      expect screen.contains(rescue_advice(count, highest).replace("\n", " "))
     } else {
       expect not screen.contains("rescued")
     }
