@@ -1,0 +1,92 @@
+// These tests run the real main on a fake terminal that stops taking output.
+import sockets { FakeSignals }
+import system { FakeDisk, FakeEnv, FakeLog, FakeStdin, FakeStdout, Stdout }
+import tasks
+import unix { FakeTerminal, SignalKind }
+import ./files
+import ./main
+import ./plan { Plan }
+import ./samples { sea_stories }
+
+with Env = FakeEnv { vars: Map(), arguments: ["set"] },
+  Fs, Disk, FileInfo, FileControl = FakeDisk.new(),
+  Log = FakeLog.new(),
+  Signals = FakeSignals.new(),
+  Stdin = FakeStdin { input: [], stays_open: true },
+  Stdout, Console = FakeStdout.new(),
+  Terminal = FakeTerminal.new()
+
+// Between these times, it takes half of each write if `tears`, and otherwise none.
+type Stall { from: MonotonicTime, until: MonotonicTime, tears: Bool }
+
+fn Stall.new(from: Duration, until: Duration, tears: Bool) -> Stall {
+  Stall { from: Clock.monotonic() + from, until: Clock.monotonic() + until, tears }
+}
+
+fn Stall.is_on(self) -> Bool { @from <= Clock.monotonic() < @until }
+
+Stall is Stdout {
+  forward flush
+
+  // The whole program would stop here, and a signal would be the end of it.
+  fn write(self, data: [u8]) {
+    expect not @is_on() or Fs.files.has("set/unsaved-1.json")
+    Stdout.write(data)
+  }
+
+  fn write_unbuffered(self, data: [u8], more_ms: Int) -> Stdout.write_unbuffered {
+    if not @is_on() { return Stdout.write_unbuffered(data, more_ms) }
+
+    taken = if @tears { data.size / 2 } else { 0 }
+    Stdout.write(data[..taken])
+    if tasks.sleep(@until - Clock.monotonic()) is not :woke {
+      if taken == 0 { return :canceled }
+      _ = tasks.uncanceled(forever, () => tasks.sleep(Duration.from_ms(more_ms)))
+      return :torn(taken)
+    }
+
+    Stdout.write(data[taken..])
+    :done
+  }
+}
+
+table Nudge | keys: Str {
+  select    | "j"
+  reorder   | "J"
+  shelf     | "v"
+  options   | "o"
+  find      | "f"
+  redraw    | "\x0c"
+  interrupt | "\x03"
+  suspend   | "\x1a"
+  resize    | ""
+  resume    | ""
+}
+
+type Nudges = List<Nudge> where it.size <= 4
+type Stop = term | hup | int | quit
+
+test "after a signal the work is rescued, whatever the program was doing when the terminal froze" (
+  nudges: Nudges,
+  frozen_after: u8,
+  tears: Bool,
+  stop: Stop,
+) {
+  run_as_written()
+  Fs.files["set/plan.json"] = sea_stories().to_json().into_bytes()
+  Stdin.after(1s, "L")
+  for index, nudge in nudges {
+    time = 2s + 1s * index
+    if nudge is :resize { Terminal.after(time, 70 + index, 24) }
+    if nudge is :resize { Signals.after(time, :winch) }
+    if nudge is :resume { Signals.after(time, :cont) }
+    if not nudge.keys.is_empty() { Stdin.after(time, nudge.keys) }
+  }
+
+  Signals.after(7s, SignalKind.from_name(stop.name) else panic("it's a signal"))
+  with Stdout = Stall(1500ms + 1s * (frozen_after % 5), 60s, tears) { _ = main.main() }
+
+  expect files.read_plan("set") == sea_stories()
+  rescued = Plan.from_json(Fs.files["set/unsaved-1.json"])
+  expect rescued.volumes[1].stories.any(story => story.title == "The Pilot's Daughter")
+}
