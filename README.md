@@ -90,6 +90,13 @@ The search has limits:
 A save replaces contents.txt and slices.csv with ordinary new files, even if they were links. They
 don't keep their permissions, and a file that one of them linked to keeps its old figures.
 
+SIGTERM, SIGHUP, SIGINT and SIGQUIT rescue unsaved work at once, even if the terminal has stopped taking
+output. The program may then wait ten seconds for that terminal before it ends, and say nothing until its
+next start. Keys that were waiting behind the frozen screen are dropped, so use a signal and not Ctrl-C.
+Work can still be lost to SIGKILL, to a disk that takes over five seconds, or to one that refuses the rescue
+while the terminal is frozen, since the plan can't then be printed either. So can it if the terminal freezes
+in the very instant that Ctrl-Z hands it back to the shell.
+
 If the heading says "stale reports", contents.txt and slices.csv may not fit the plan, so save before
 you send them anywhere.
 
@@ -185,7 +192,7 @@ Files:
 - That the fold margin alters no page count, slice or cut.
 - The forms, and reading the files.
 - Saving through crashes and failing disks, and by two copies at once; the "unsaved" warning; and
-  keeping unsaved work after Ctrl-C or a signal, however many follow.
+  keeping unsaved work after Ctrl-C or a signal, however many follow, and on a frozen terminal.
 - The number that a rescue takes, finding rescued work at the start, and the notice about it.
 
 ## What's checked as it runs

@@ -5,9 +5,12 @@ import cli
 import io
 import screen_io { ScreenIo }
 import sockets
+import system { Stdout }
 import terminal
+import unix { Terminal }
 import extra/term_ui as ui
 import ./app { App, Notice }
+import ./display { Backlog, Display, Modes, Output, Unsent }
 import ./files
 import ./plan { Plan }
 import ./view
@@ -24,27 +27,53 @@ claim never uses files except [files.read, files.save, files.rescue]
 // How long the program has to finish after a signal such as SIGTERM.
 const time_to_stop = 5s
 
+const requests_to_stop: List<unix.SignalKind> = [:int, :term, :hup, :quit]
+
+type Rescue = kept(Path) | failed(io.Error)
+
 // Takes over the terminal, runs the view until it ends, and then puts the terminal back.
 fn run_on_screen(edit app: App, folder: Path) -> ui.Ending {
-  (ending, received) = terminal.full_screen(time_to_stop, screen => with ScreenIo = screen.io() {
-    ui.run(edit app, (edit draft, edit provider) => with ui.View = edit provider {
-      view.show(edit draft, folder)
-    })
+  var rescue: Rescue? = none
+  (ending, received) = terminal.full_screen(time_to_stop, screen => with Unsent = Backlog {} {
+    how = with Terminal = Modes {},
+        Stdout = Output {},
+        ScreenIo = screen.io(),
+        ScreenIo = Display {} {
+      ui.run(edit app, (edit draft, edit provider) => with ui.View = edit provider {
+        view.show(edit draft, folder)
+      })
+    }
+
+    // This comes first, since a terminal that isn't taking output can't be put back.
+    if how is :interrupted and app.has_unsaved_changes() { rescue = keep_unsaved(app.plan, folder) }
+    display.write_backlog()
+    how
   })
 
   // If a signal stopped the program, it exits by that signal once main has returned.
   if received is some(signal) { Signals.exit_with_signal(signal) }
+  if rescue is some(outcome) { report(outcome, app.plan) }
   ending
 }
 
-// The designer hasn't chosen between this plan and the saved one, so both are kept.
-fn keep_unsaved(plan: Plan, folder: Path) {
-  path = files.rescue(folder, plan) catch e {
-    Console.print(plan.to_json())
-    return Log.line("spines: can't keep your unsaved plan, so it's printed above: {e}")
-  }
+// The designer hasn't chosen between this plan and the saved one, so both are kept. Neither the
+// signal that led here nor a later one cuts that short.
+fn keep_unsaved(plan: Plan, folder: Path) -> Rescue {
+  sockets.ignore_signals(requests_to_stop, () => as_cleanup(() => {
+    Rescue.kept(files.rescue(folder, plan) catch e { return :failed(e) })
+  }))
+}
 
-  Log.line("spines: your unsaved plan is in {path}. To use it, rename it to plan.json.")
+fn report(rescue: Rescue, plan: Plan) {
+  match rescue {
+    :kept(path) => {
+      Log.line("spines: your unsaved plan is in {path}. To use it, rename it to plan.json.")
+    }
+    :failed(e) => {
+      Console.print(plan.to_json())
+      Log.line("spines: can't keep your unsaved plan, so it's printed above: {e}")
+    }
+  }
 }
 
 // The designer won't have seen the message about a rescue if the terminal was closed.
@@ -79,12 +108,8 @@ fn main() -> u8 {
   app.has_stale_reports = files.has_stale_reports(folder, app.plan)
   app.notice = rescue_notice(folder)
 
-  // The screen still gets these signals. Once it has closed, one would cut the rescue short.
-  ending = sockets.ignore_signals([:int, :term, :hup, :quit], () => {
-    how = run_on_screen(edit app, folder)
-    if how is :interrupted and app.has_unsaved_changes() { keep_unsaved(app.plan, folder) }
-    how
-  }) catch e {
+  // The screen still gets these signals. Once it has closed, one would cut the report short.
+  ending = sockets.ignore_signals(requests_to_stop, () => run_on_screen(edit app, folder)) catch e {
     return io.report(1, "spines: can't use the terminal: {e}")
   }
 

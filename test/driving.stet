@@ -17,7 +17,8 @@ pub fn start(folder: Path) -> exec.Child {
     input_permit: exec.any_input(),
   }
 
-  :started(child) = exec.start("{program} {exec.any_argument(folder)}", options) else panic("it didn't start")
+  :started(child) =
+    exec.start("{program} {exec.any_argument(folder)}", options) else panic("it didn't start")
   child
 }
 
