@@ -132,10 +132,51 @@ fn a_huge_set_is_near_its_folds() {
   check_slices(1, "spine,1,Book 1,8016,0,445.88,198,0,1991,999116,884,Dot is 111.9 mm from fold")
 }
 
+// Two thousand stories take long enough to lay out that a key can come just before the proposal.
+fn an_early_enter_leaves_the_proposal_open() {
+  story = `{"title":"S","pages":40}`
+  stories = List.filled(40, Text(story)).join(",")
+  extra = story.replace("40", "60")
+  volumes = ["{stories},{extra},{extra}"] + List.filled(49, stories)
+  io.make_folders("early")
+  io.save(
+    "early/plan.json",
+    `{"title":"Set","binding":{"most_pages":1700},"picture":{"width":3000,"height":9000},`
+      + `"volumes":[`
+      + volumes.map(list => `{"title":"V","stories":[` + list + "]}").join(",")
+      + "]}",
+  )
+
+  for delay in 0..=20 by 2 {
+    child = start("early")
+    terminal = Exec.stream(child, :input) else panic("it has no terminal")
+    var screen = tui.Pane.new(80, 24, 0)
+    wait_for(terminal, edit screen, "1 book too thick")
+
+    started = Clock.monotonic()
+    terminal.add("f".bytes)
+    wait_for(terminal, edit screen, "Searching")
+    _ = tasks.sleep(Duration.from_ms(delay))
+    terminal.add("\r".bytes)
+
+    // On a busy machine, that Enter may have come late enough to count.
+    if Clock.monotonic() - started >= 200ms { continue }
+
+    wait_for(terminal, edit screen, "Enter apply")
+    _ = tasks.sleep(500ms)
+    terminal.add("\x1b[F".bytes)
+    wait_for(terminal, edit screen, "Volume 50: ")
+    if screen.frame(0).text().contains("unsaved") { panic("the plan has changed") }
+    terminal.add("\r".bytes)
+    wait_for(terminal, edit screen, "✓ no problems")
+  }
+}
+
 fn main() {
   a_new_set_is_saved_and_opened_again()
   a_huge_set_is_rearranged()
   an_ordinary_set_is_solved()
   a_search_that_cannot_finish_stops()
   a_huge_set_is_near_its_folds()
+  an_early_enter_leaves_the_proposal_open()
 }
