@@ -4,9 +4,11 @@ import system { FakeDisk, FakeEnv, FakeLog, FakeStdin, FakeStdout, Stdout }
 import tasks
 import unix { FakeTerminal, SignalKind }
 import ./files
+import ./layout { Layout }
 import ./main
 import ./plan { Plan }
 import ./samples { sea_stories }
+import ./wording
 
 with Env = FakeEnv { vars: Map(), arguments: ["set"] },
   Fs, Disk, FileInfo, FileControl = FakeDisk.new(),
@@ -89,4 +91,44 @@ test "after a signal the work is rescued, whatever the program was doing when th
   expect files.read_plan("set") == sea_stories()
   rescued = Plan.from_json(Fs.files["set/unsaved-1.json"])
   expect rescued.volumes[1].stories.any(story => story.title == "The Pilot's Daughter")
+}
+
+type Milliseconds = Int where 0 <= it <= 2000
+type EarlyKeys = List<(Milliseconds, Bool)> where it.size <= 4
+
+// The terminal stalls just before f, or just after it, so the proposal can't be drawn until that
+// ends. Each early key is an Enter, if it has true, or an Esc.
+test "no key that's sent before a proposal is drawn answers it, and one 0.3 s later does" (
+  hides_search: Bool,
+  stall_ms: Milliseconds,
+  tears: Bool,
+  early: EarlyKeys,
+  accepts: Bool,
+) {
+  run_as_written()
+  Fs.files["set/plan.json"] = sea_stories().to_json().into_bytes()
+  Stdin.after(1s, "f")
+
+  // The search needs its first few turns to find anything.
+  searched = 1050ms
+  for (delay, is_enter) in early.sorted() {
+    Stdin.after(
+      searched + Duration.from_ms(min(delay, stall_ms)),
+      if is_enter { "\r" } else { "\x1b" },
+    )
+  }
+
+  drawn = searched + Duration.from_ms(stall_ms + 1)
+  Stdin.after(drawn + 300ms, if accepts { "\r" } else { "\x1b" })
+  Stdin.after(drawn + 1s, "sq")
+  Stdin.after(drawn + 2s, "\x03")
+  stall = Stall(if hides_search { 999ms } else { 1001ms }, drawn, tears)
+  expect (with Stdout = stall { main.main() }) == 0
+
+  saved = files.read_plan("set") else panic("it was saved")
+  expect if accepts {
+    wording.problems(Layout.of(saved)).is_empty()
+  } else {
+    saved == sea_stories()
+  }
 }
