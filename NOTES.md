@@ -27,6 +27,7 @@
 14. After the picture is scaled, every area still covers all that it marked, with less than a pixel extra
     on each side.
 15. Neither a signal nor doing what the screen tells me loses work that I haven't chosen to give up.
+16. A proposal is never applied before it has been shown.
 
 ## Other rules
 
@@ -66,7 +67,7 @@
 - A search ends within ten seconds. Until then the plan can't be changed, and an Enter that was typed
   ahead applies nothing. With no problems, `f` only says that there's nothing to move.
 - Esc during a search stops it as if its time were up, and shows what it has found. A second Esc closes
-  the proposal.
+  the proposal, once that has been shown.
 - Only an empty volume can be removed, and never the last one.
 - Areas have to be inside the picture.
 - The screen warns, with both sizes, for as long as picture.ppm and the options disagree in shape. They

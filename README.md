@@ -64,6 +64,10 @@ of their new volumes. The best arrangement moves the fewest stories, then has th
 between the thickest and thinnest books, and then moves the fewest pages. Enter applies the proposal, as
 one step for undo, and Esc leaves everything as it was.
 
+Those two keys only count once the proposal has been drawn and the program has waited for keys for 0.2
+seconds, so one that you sent earlier leaves it open. It counts as drawn once the terminal has taken it, since
+the program can't tell how far behind a window or a connection is after that.
+
 The search has limits:
 
 - It stops at Esc, or after eight seconds, which leaves two to show the answer. That's enough unless a
@@ -156,8 +160,7 @@ Changes:
   selected. No other story is lost, doubled or reordered, and nothing else in the plan changes. A pinned
   story that's sent sideways stays where it is, with a notice.
 - A proposal makes just the moves in its list, as one step for undo. Moved stories go to the end of their
-  new volumes, in their order along the shelf. The rest keep their order, and nothing else changes. It
-  isn't proved that you see the list before Enter applies it (see REVIEWS.md).
+  new volumes, in their order along the shelf. The rest keep their order, and nothing else changes.
 - Undo brings back the plan from before the last recorded change, and redo brings back the change. With
   nothing to undo or redo they do nothing, and neither alters what counts as saved. That every key's
   change gets recorded is only tested.
@@ -180,6 +183,7 @@ Files:
   volumes.
 - The search: that an unmarked proposal is the best, that "none exists" is true, and that it stops in
   time. It's compared with trying every arrangement, on generated sets of up to nine stories.
+- That a proposal is drawn before Enter or Esc can answer it, even on a slow terminal.
 - That the same story stays selected after a proposal, and that an edit keeps a pin.
 - Which changes of the picture's size are refused, and the notice about whether the areas were scaled.
 - The warning about picture.ppm's shape, and that no warning hides another at 80×24.

@@ -53,10 +53,27 @@ pub Modes is Terminal {
   }
 }
 
+// How long the interface has waited for keys, in all. It only does that once the terminal has taken
+// the last frame and no key is left to read, so keys that were typed ahead add nothing.
+pub data IdleClock { waited: Duration = 0s }
+
+pub shared port Idle = IdleClock { add, time }
+
+fn IdleClock.add(edit self, wait: Duration) { @waited += wait }
+
+pub fn IdleClock.time(self) -> Duration { @waited }
+
 pub data Display {}
 
 pub Display is ScreenIo {
-  forward size, palette, is_full_screen, hold, release, draw, write, read, wait_for_resize
+  forward size, palette, is_full_screen, hold, release, draw, write, wait_for_resize
+
+  fn read(self, max_bytes: Size) -> ScreenIo.read {
+    started = Clock.monotonic()
+    answer = ScreenIo.read(max_bytes)
+    Idle.add(Clock.monotonic() - started)
+    answer
+  }
 
   // Stopping can't be interrupted, so it first waits for the terminal to take some output.
   fn suspend(self) -> ScreenIo.suspend {

@@ -10,7 +10,7 @@ import terminal
 import unix { Terminal }
 import extra/term_ui as ui
 import ./app { App, Notice }
-import ./display { Backlog, Display, Modes, Output, Unsent }
+import ./display { Backlog, Display, Idle, IdleClock, Modes, Output, Unsent }
 import ./files
 import ./plan { Plan }
 import ./view
@@ -35,12 +35,13 @@ type Rescue = kept(Path) | failed(io.Error)
 fn run_on_screen(edit app: App, folder: Path) -> ui.Ending {
   var rescue: Rescue? = none
   (ending, received) = terminal.full_screen(time_to_stop, screen => with Unsent = Backlog {} {
-    how = with Terminal = Modes {},
+    how = with Idle = IdleClock {},
+        Terminal = Modes {},
         Stdout = Output {},
         ScreenIo = screen.io(),
         ScreenIo = Display {} {
       ui.run(edit app, (edit draft, edit provider) => with ui.View = edit provider {
-        view.show(edit draft, folder)
+        view.show(edit draft, folder, Idle.time())
       })
     }
 

@@ -15,7 +15,7 @@ const shift_right = "\x1b[1;2C"
 const home = "\x1b[H"
 const end = "\x1b[F"
 
-type Screen { app: App, session: ui.Session }
+type Screen { app: App, session: ui.Session, idle: Duration = 0s }
 
 fn Screen.new(plan: Plan, size: (Int, Int) = (80, 24)) -> Screen {
   Screen { app: App.new(plan), session: ui.Session.new(size) }
@@ -23,7 +23,7 @@ fn Screen.new(plan: Plan, size: (Int, Int) = (80, 24)) -> Screen {
 
 fn Screen.press(edit self, keys: Str) -> tui.Frame {
   @session.send_keys(keys, uses_alt: false)
-  @session.render((edit provider) => with ui.View = edit provider { show(edit @app, "set") })
+  @session.render((edit provider) => with ui.View = edit provider { show(edit @app, "set", @idle) })
 }
 
 fn after_typing(keys: Str) -> tui.Frame {
@@ -761,7 +761,7 @@ test "no keys put the selection outside the plan" (choices: Choices) {
   for choice in choices {
     events = screen.session.active_events()
     screen.session.send_event(events[choice % events.size])
-    _ = screen.press("")
+    _ = screen.answer("")
 
     // Random keys seldom fill a form in correctly.
     if screen.app.dialog is some(:form(form)) and choice % 2 == 0 {
@@ -795,6 +795,12 @@ fn Screen.wait(edit self, turns: Int) -> tui.Frame {
   @press("")
 }
 
+// Gives the designer time to see what's on the screen, and then types.
+fn Screen.answer(edit self, keys: Str) -> tui.Frame {
+  @idle += 300ms
+  @press(keys)
+}
+
 test "the screen says that it's searching, and keys that are typed meanwhile change nothing" {
   var screen = Screen(sea_stories())
   expect screen.press(each("f", "\tf", "vf") + "\rLxsq").text().contains("Searching")
@@ -812,7 +818,16 @@ test "a search that's stopped, or runs out of time, proposes the best so far and
 
   expect not screen.press("").text().contains("Volume 10: ")
   expect screen.press(end).text().contains("Volume 10: ")
-  expect row_of(screen.press("\r"), 0).ends_with("✓ no problems")
+  expect row_of(screen.answer("\r"), 0).ends_with("✓ no problems")
+}
+
+test "keys that are typed behind the Esc that stops a search don't answer its proposal" {
+  var screen = Screen(one_heap())
+  _ = screen.answer("f")
+  _ = screen.wait(3)
+  expect screen.answer(escape + each("\r", escape)).text().contains("Enter apply")
+  expect screen.app.plan.value == one_heap()
+  expect not screen.answer(escape).text().contains("Enter apply")
 }
 
 test "a search that's stopped with nothing doesn't say that none exists" {
@@ -841,7 +856,7 @@ test "after a proposal is applied, the same story is selected" {
   cursor = screen.app.cursor
   _ = screen.wait(5)
   title = sea_stories().volumes[cursor.volume].stories[cursor.row].title
-  expect row_of(screen.press("\r"), -2).starts_with("{title}: ")
+  expect row_of(screen.answer("\r"), -2).starts_with("{title}: ")
   expect screen.app.has_unsaved_changes()
   _ = screen.press("u")
   expect screen.app.cursor == cursor and screen.app.plan.value == sea_stories()

@@ -7,7 +7,8 @@ import extra/tui
 import ./driving { start, wait_for }
 
 // Types each step's keys and waits for its text, and then quits. After f, that may take no more
-// than the ten seconds that a search has.
+// than the ten seconds that a search has, and a proposal is left on the screen before it's
+// answered.
 fn play(steps: [(Str, Str)]) {
   child = start("set")
   terminal = Exec.stream(child, :input) else panic("it has no terminal")
@@ -18,6 +19,7 @@ fn play(steps: [(Str, Str)]) {
     wait_for(terminal, edit screen, expected)
     taken = Clock.monotonic() - started
     if keys == "f" and taken > 10s { panic("the search took {taken}") }
+    if screen.frame(0).text().contains("Enter apply") { _ = tasks.sleep(500ms) }
   }
 
   terminal.add("q".bytes)
