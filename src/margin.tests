@@ -29,6 +29,16 @@ test "the Ship is near a fold once the margin is a thousandth more than its dist
   })
 }
 
+test "the line about the selected area says that it's near a fold" with scenarios {
+  in_sample(() => {
+    program = start()
+    expect press(program, set_margin("4.5") + each("", "v") + "\tj")
+      .contains("\nShip: 690–1210 px, 2.8 mm from fold\n")
+    expect press(program, "j").contains("\nWhale: 1560–2080 px, cut at 3|4\n")
+    expect press(program, "k" + set_margin("2.836")).contains("\nShip: 690–1210 px, whole\n")
+  })
+}
+
 test "a margin that's out of range, too fine or blank is refused" with scenarios {
   in_sample(() => {
     program = start()
