@@ -469,7 +469,8 @@ test "the screen gives each book and each area its own verdict" (sketch: Sketch)
   for index, area in plan.picture.areas {
     cuts = wording.cuts_in_brief(layout.cuts[index])
     (listed, verdict) = if layout.near_folds[index] is some(near) {
-      ("✗ {area.name} {wording.number(near.distance)} mm from fold", Text("whole"))
+      distance = "{wording.number(near.distance)} mm from fold"
+      ("✗ {area.name} {distance}", distance)
     } else if cuts.is_empty() {
       ("✓ {area.name}", Text("whole"))
     } else {
