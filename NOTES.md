@@ -2,8 +2,7 @@
 
 ## Open questions about the spec
 
-- **Should the line about the selected area, above the key hints, say that it's near a fold?** It
-  doesn't, since the ticket says that nothing else changes. It still calls such an area "whole".
+None.
 
 ## Rules that must always hold
 

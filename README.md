@@ -52,7 +52,8 @@ from either fold, that's a problem. Exactly the margin is enough room, and an ar
 
 With a margin of 3, the sample's list says "✗ Ship 2.8 mm from fold", and the heading counts "1 area near
 a fold". Volume 2's row in slices.csv says "Ship is 2.8 mm from fold", and on the shelf the Ship is
-outlined in red, with no ✗. The distance is shown rounded down to a tenth, but compared exactly.
+outlined in red, with no ✗. When it's selected, the line above the key hints says "Ship: 690–1210 px, 2.8 mm
+from fold". The distance is shown rounded down to a tenth, but compared exactly.
 
 The margin never stops a move or a save, and alters no page count or slice.
 

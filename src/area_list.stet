@@ -23,11 +23,7 @@ pub fn draw(edit frame: Frame, app: App, layout: Layout) {
   for index in first..end {
     is_good = not layout.is_flagged(index)
     color: tui.Color = if is_good { :green } else { :red }
-    problem = match layout.near_folds[index] {
-      some(near) => wording.from_fold(near)
-      none => wording.cuts_in_brief(layout.cuts[index])
-    }
-
+    problem = wording.area_problem(layout, index)
     name = tui.truncate(
       areas[index].name,
       max(frame.columns - 3 - tui.display_width(problem), frame.columns / 3),

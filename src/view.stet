@@ -328,8 +328,8 @@ fn shape_warning(app: App) -> Bool {
 fn selection_details(app: App, layout: Layout) -> Text {
   if app.focus is :areas {
     area = app.plan.picture.areas.get(app.area) else return ""
-    cuts = layout.cuts[app.area]
-    verdict = if cuts.is_whole() { "whole" } else { wording.cuts_in_brief(cuts) }
+    problem = wording.area_problem(layout, app.area)
+    verdict = if problem.is_empty() { "whole" } else { problem }
     return "{area.name}: {area.left}–{area.left + area.width} px, {verdict}"
   }
 

@@ -30,6 +30,16 @@ pub fn cuts_in_brief(cuts: Cuts) -> Text {
 
 pub fn from_fold(near: NearFold) -> Text { "{mm(near.distance)} from fold" }
 
+// What's wrong with the area at this position, or nothing if it isn't flagged.
+pub fn area_problem(layout: Layout, area: Size) -> Text {
+  claim result.is_empty() != layout.is_flagged(area)
+
+  match layout.near_folds[area] {
+    some(near) => from_fold(near)
+    none => cuts_in_brief(layout.cuts[area])
+  }
+}
+
 pub fn title_fit(fit: TitleFit) -> Text {
   claim (result == "title fits") == fit.fits()
 
