@@ -69,6 +69,13 @@ fn a_huge_set_is_rearranged() {
   play([("", "500 areas cut")])
   io.save("set/slices.csv", io.read_text("set/slices.csv").replace("201000016", "201000000"))
   play([("", "stale reports"), ("s", "Saved")])
+
+  play([
+    ("", "500 areas cut"),
+    ("o\t\x151\t\x151\r\t", "Sky: 0–1 px"),
+    ("o\t\x151000000\t\x151000000\r", "areas were scaled"),
+    ("j", "Sky: 0–1000000 px"),
+  ])
 }
 
 // Starts the folder afresh. `pages` gives the length of each story along the shelf, from 1.
@@ -171,6 +178,7 @@ fn an_early_enter_leaves_the_proposal_open() {
     if screen.frame(0).text().contains("unsaved") { panic("the plan has changed") }
     terminal.add("\r".bytes)
     wait_for(terminal, edit screen, "✓ no problems")
+    _ = take child
   }
 }
 
