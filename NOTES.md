@@ -2,7 +2,10 @@
 
 ## Open questions about the spec
 
-None.
+- **Should the notice about rescued work always say that the rename replaces the saved plan?** It only does
+  if plan.json is the newer, as the ticket says. But an older one may hold work that the rescue lacks: rename
+  a rescue while the program is open, and leave by Ctrl-C after `s` has asked about overwriting. The plan on
+  the screen is then rescued in its turn, and the next notice offers that with no warning.
 
 ## Rules that must always hold
 
