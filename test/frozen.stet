@@ -47,6 +47,14 @@ fn kill_while_frozen(freeze: Freeze, signal: SignalKind, has_work: Bool) {
 
   if freeze.is_paused { pause_output(terminal) }
   terminal.add(freeze.keys.bytes)
+
+  // A signal is ignored during a rescue, so on a slow disk it has to wait for the one after Ctrl-C.
+  if freeze is :paused_then_ended and has_work {
+    _ = tasks.within(30s, () => {
+      while not io.exists("{folder}/unsaved-1.json") and tasks.sleep(50ms) is :woke {}
+    })
+  }
+
   _ = tasks.sleep(1s)
   _ = Exec.signal(child, signal, false)
   if not tasks.limit_waits(30s, () => exec.wait_for_end(child)) is :killed(_) {
