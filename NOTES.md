@@ -1,12 +1,5 @@
 # Notes
 
-## Open questions about the spec
-
-- **Should the notice about rescued work always say that the rename replaces the saved plan?** It only does
-  if plan.json is the newer, as the ticket says. But an older one may hold work that the rescue lacks: rename
-  a rescue while the program is open, and leave by Ctrl-C after `s` has asked about overwriting. The plan on
-  the screen is then rescued in its turn, and the next notice offers that with no warning.
-
 ## Rules that must always hold
 
 1. Moving stories never loses, doubles or changes one.
@@ -16,20 +9,18 @@
    the shelf.
 5. Any cut through a protected area is flagged. An area that isn't flagged is whole on one spine, and at
    least my margin from both of its folds.
-6. A title that's said to fit does fit.
-7. What's saved is what the screen showed, and my work is never lost or overwritten unless I say so.
+6. A title that's said to fit does fit, if its letters are of the average width that I set.
+7. What's saved is what the screen showed, and my work is never lost or overwritten unless I say so, not
+   even by a signal or by doing what the screen tells me.
 8. Opening or saving a plan never leaves reports that don't fit it unmarked.
 9. I'm never told "no problems" while an area is cut or near a fold, a title doesn't fit, a book is
    outside my limits or the picture stops short of the head.
 10. At 80×24, no warning hides or shortens another.
-11. Applying a proposal leaves no problems, makes just the moves that it listed, and never moves a pinned
-    story to another volume.
+11. A proposal is never applied before it has been shown. Applying it leaves no problems, makes just the
+    moves that it listed, and never moves a pinned story to another volume.
 12. I'm told that none exists only when that's true, and a proposal that isn't marked is the best.
-13. With a fold margin of 0, every answer is what it would be if there were no such option.
-14. After the picture is scaled, every area still covers all that it marked, with less than a pixel extra
+13. After the picture is scaled, every area still covers all that it marked, with less than a pixel extra
     on each side.
-15. Neither a signal nor doing what the screen tells me loses work that I haven't chosen to give up.
-16. A proposal is never applied before it has been shown.
 
 ## Other rules
 
@@ -41,8 +32,7 @@
   on the foot of the spines. If it's too tall its top is trimmed off, and a protected area that the trim
   reaches is flagged.
 - A gap of no width still cuts an area that crosses it. An area that only touches a gap isn't cut.
-- The fold margin can't be blank. It's saved and can be undone. A margin of 0 is left out of plan.json, so
-  an older plan has that, saves as it did, and has no stale reports.
+- The fold margin can't be blank. It's saved and can be undone. A margin of 0 is left out of plan.json.
 - The heading counts the areas near a fold after the cut ones. In slices.csv they're in the areas' order,
   after any head cuts and before the page limits.
 - At 80×24 the options scroll if the heading has more than two rows, or the warning about picture.ppm
@@ -61,7 +51,7 @@
   flagged, but never stop a move or a save.
 - A story that's moved sideways keeps its row, or goes to the end of a shorter lane. A pinned one stays
   where it is, and the screen says why. It can still go up or down, be edited or be removed.
-- Pins and limits are saved and can be undone. An older plan has neither, and its reports aren't stale.
+- Pins and limits are saved and can be undone. plan.json only has those that are set.
 - Stories that a proposal moves keep their former order along the shelf, and the rest keep theirs. The
   same story stays selected, even if it moved.
 - The pages that an arrangement moves are its stories' own lengths, with no blank pages. For one plan, a
