@@ -3,7 +3,7 @@ import sim
 import system { FakeDisk }
 import tasks
 import ./plan { Place }
-import ./samples { three_volumes }
+import ./testing/samples { three_volumes }
 
 with Fs, Disk, FileInfo, FileControl = FakeDisk.new()
 

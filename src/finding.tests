@@ -1,10 +1,9 @@
 // These tests run the real main, and find arrangements on its screen of 80 by 24.
 import server/scenarios { HostProcess, write_file }
 import ./plan { Plan }
-import ./samples { one_heap, sea_stories }
-import ./warnings {
-  ctrl_c, escape, exit_after, heading, in_sample, press, set_limits, start, text_of,
-}
+import ./testing/keystrokes { ctrl_c, escape, set_limits }
+import ./testing/samples { one_heap, sea_stories }
+import ./warnings { exit_after, heading, in_sample, press, start, text_of }
 
 // Returns the lines of the proposal on the screen, with a semicolon between each.
 pub fn proposed(screen: Str) -> Text {

@@ -1,6 +1,6 @@
 import ./layout { Layout }
 import ./plan { Picture }
-import ./samples { Sketch, sea_stories }
+import ./testing/samples { Sketch, sea_stories }
 
 // The slices are 0 to 240 and 260 to 500, from row 4020 down, and a pixel is a tenth of a
 // millimetre.

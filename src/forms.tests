@@ -1,4 +1,4 @@
-import ./samples { three_volumes }
+import ./testing/samples { three_volumes }
 
 // Returns the complaint about one field, when the others are left as they were.
 fn complaint(subject: Subject, field: Field, text: Str) -> Text {

@@ -2,7 +2,8 @@
 import sockets { FakeSignals }
 import system { FakeDisk, FakeEnv, FakeLog, FakeStdin, FakeStdout }
 import unix { FakeTerminal }
-import ./samples { three_volumes }
+import ./testing/keystrokes { ctrl_c }
+import ./testing/samples { three_volumes }
 
 with Env = FakeEnv { vars: Map(), arguments: ["set"] },
   Fs, Disk, FileInfo, FileControl = FakeDisk.new(),
@@ -24,7 +25,7 @@ test "Ctrl-C isn't a success, and keeps unsaved work, even from a dialog" {
   run_as_written()
   Fs.files["set/plan.json"] = three_volumes().to_json().into_bytes()
   Stdin.after(1s, each("L", "Lq"))
-  Stdin.after(2s, "\x03")
+  Stdin.after(2s, ctrl_c)
   expect main() == 130 and Fs.files.has("set/unsaved-1.json")
 }
 
@@ -95,7 +96,7 @@ test "unsaved work is kept if the input ends, even if the terminal can't be put 
 test "no copy is left of work that was saved, undone or discarded" {
   run_as_written()
   Fs.files["set/plan.json"] = three_volumes().to_json().into_bytes()
-  (keys, code) = each(("Ls\x03", 130), ("Lu\x03", 130), ("Lqd", 0))
+  (keys, code) = each(("Ls{ctrl_c}", 130), ("Lu{ctrl_c}", 130), ("Lqd", 0))
   Stdin.after(1s, keys)
   expect main() == code and not Fs.files.has("set/unsaved-1.json")
 }

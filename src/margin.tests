@@ -1,12 +1,8 @@
 // These tests run the real main, and set the fold margin on its screen of 80 by 24.
 import csv
 import server/scenarios { HostProcess }
-import ./warnings {
-  escape, exit_after, heading, in_sample, press, saved_problems, set_height, set_limits, start,
-  text_of,
-}
-
-fn set_margin(margin: Str) -> Text { "o{"\t".repeat(16)}\x15{margin}\r" }
+import ./testing/keystrokes { ctrl_u, escape, set_height, set_limits, set_margin, set_options }
+import ./warnings { exit_after, heading, in_sample, press, saved_problems, start, text_of }
 
 // Returns the rows of slices.csv, less their problems.
 fn saved_measurements() -> List<Text> {
@@ -123,14 +119,19 @@ fn with_two_books(scene: fn(HostProcess)) {
     scenarios.remove_file("set/plan.json")
     scenarios.remove_file("set/picture.ppm")
     program = start()
-    options = "o\t\x15500\t\x156000\t\t\t\t\x150.1\t\x1516\r" + set_margin("2")
-    books = "t\x15One\raTale\t150\rnTwo\raTale\t150\r"
+    options = set_options([
+      (:picture_width, "500"),
+      (:picture_height, "6000"),
+      (:leaf, "0.1"),
+      (:covers, "16"),
+    ]) + set_margin("2")
+    books = "t{ctrl_u}One\raTale\t150\rnTwo\raTale\t150\r"
     expect press(program, options + books + "\taFace\t70\t5000\t100\t100\r").contains("shelf 50 mm")
     scene(program)
   })
 }
 
-fn move_face(left: Int, top: Int = 5000) -> Text { "e\t\x15{left}\t\x15{top}\r" }
+fn move_face(left: Int, top: Int = 5000) -> Text { "e\t{ctrl_u}{left}\t{ctrl_u}{top}\r" }
 
 test "an area that nears a gap is clear, then near the fold, and then only cut" with scenarios {
   with_two_books(program => {

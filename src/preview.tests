@@ -1,5 +1,5 @@
 import ./plan { Picture, Plan }
-import ./samples { Sketch, every_kind_of_cut, three_volumes }
+import ./testing/samples { Sketch, every_kind_of_cut, three_volumes }
 
 fn drawn(app: App, size: (Int, Int) = (30, 11)) -> List<Text> {
   var frame = Frame.new(size)

@@ -1,5 +1,5 @@
 import ./plan { Binding, Picture }
-import ./samples { Sketch, three_volumes }
+import ./testing/samples { Sketch, three_volumes }
 
 fn move(volume: Size, row: Size, to: Size) -> Move { Move { from: Place { volume, row }, to } }
 

@@ -1,5 +1,5 @@
 import ./plan { Binding }
-import ./samples { Sketch, three_volumes }
+import ./testing/samples { Sketch, three_volumes }
 import ./shelf
 import ./wording
 

@@ -5,8 +5,9 @@ import system { FileTime }
 import server/scenarios { write_file }
 import ./finding { saved_plan }
 import ./plan { Plan }
-import ./samples { sea_stories }
-import ./warnings { ctrl_c, escape, exit_after, heading, in_sample, press, start }
+import ./testing/keystrokes { ctrl_c, escape }
+import ./testing/samples { sea_stories }
+import ./warnings { exit_after, heading, in_sample, press, start }
 
 const newer = "The saved plan is newer, and would be replaced."
 

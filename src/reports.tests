@@ -1,5 +1,5 @@
 import ./plan { Area, Binding, Mm, Picture, Place, Story, Volume }
-import ./samples { Sketch, every_kind_of_cut, three_volumes }
+import ./testing/samples { Sketch, every_kind_of_cut, three_volumes }
 
 // Returns the rows below the headings.
 fn slice_rows(plan: Plan) -> List<List<Text>> {

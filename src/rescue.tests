@@ -2,7 +2,8 @@
 import server/scenarios { HostProcess }
 import ./main
 import ./plan { Plan }
-import ./samples { three_volumes }
+import ./testing/keystrokes { ctrl_c }
+import ./testing/samples { three_volumes }
 
 // Starts the program on a simulated machine, moves a story, and then makes the disk slow.
 fn start_with_unsaved_move() -> HostProcess {
@@ -22,7 +23,7 @@ fn is_move_kept() -> Bool {
 test "a second Ctrl-C doesn't cut the rescue short" with scenarios {
   scenarios.run(main.main, autostart: false, () => {
     program = start_with_unsaved_move()
-    program.type_text("\x03")
+    program.type_text(ctrl_c)
     scenarios.wait(100ms)
     program.signal(:int)  // The terminal has been put back, so now that key is a signal.
     expect program.wait_for_exit(10s) == 130 and is_move_kept()
@@ -48,7 +49,7 @@ test "unsaved work is kept, however often the program is told to stop" (
 ) with scenarios {
   scenarios.run(main.main, autostart: false, () => {
     program = start_with_unsaved_move()
-    if first is some(signal) { send(signal, program) } else { program.type_text("\x03") }
+    if first is some(signal) { send(signal, program) } else { program.type_text(ctrl_c) }
     for (delay, signal) in later {
       scenarios.wait(Duration.from_ms(delay))
       if program.exit_code() is none { send(signal, program) }

@@ -1,13 +1,12 @@
 // These tests run the real main, and change the picture's size on its screen of 80 by 24.
 import server/scenarios { HostProcess }
 import ./finding { proposed, saved_plan }
-import ./samples { sea_stories }
-import ./warnings { escape, heading, in_sample, press, start }
+import ./testing/keystrokes { escape, set_option, set_size }
+import ./testing/samples { sea_stories }
+import ./warnings { heading, in_sample, press, start }
 
 const scaled = "The protected areas were scaled with the picture."
 const not_scaled = "The protected areas weren't scaled, and need checking."
-
-fn set_size(width: Int, height: Int) -> Text { "o\t\x15{width}\t\x15{height}\r" }
 
 fn saved_areas(program: HostProcess) -> List<Text> {
   saved_plan(program).picture.areas.map(area => {
@@ -65,8 +64,7 @@ test "the areas only scale if both sides change, and the shape is within a pixel
 
 test "there's no notice about scaling unless the size changes and there are areas" with scenarios {
   in_sample(() => {
-    set_gap = "o{"\t".repeat(8)}\x153\r"
-    keys = each(set_gap, "\txxxx" + set_size(6000, each(4400, 4402)))
+    keys = each(set_option(:gap, "3"), "\txxxx" + set_size(6000, each(4400, 4402)))
     screen = press(start(), keys)
     expect heading(screen).contains("unsaved") and not screen.contains("scaled")
   })

@@ -1,7 +1,7 @@
 import random
 import ./layout { Layout }
 import ./plan { Area, Binding, Lettering, Mm, Picture, Story, Volume }
-import ./samples { one_heap, sea_stories, ten_books }
+import ./testing/samples { one_heap, sea_stories, ten_books }
 import ./wording
 
 fn finished(plan: Plan) -> Outcome {

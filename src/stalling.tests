@@ -7,7 +7,8 @@ import ./files
 import ./layout { Layout }
 import ./main
 import ./plan { Plan }
-import ./samples { sea_stories }
+import ./testing/keystrokes { ctrl_c, ctrl_l, ctrl_z, escape }
+import ./testing/samples { sea_stories }
 import ./wording
 
 with Env = FakeEnv { vars: Map(), arguments: ["set"] },
@@ -58,9 +59,9 @@ table Nudge | keys: Str {
   shelf     | "v"
   options   | "o"
   find      | "f"
-  redraw    | "\x0c"
-  interrupt | "\x03"
-  suspend   | "\x1a"
+  redraw    | ctrl_l
+  interrupt | ctrl_c
+  suspend   | ctrl_z
   resize    | ""
   resume    | ""
 }
@@ -114,14 +115,14 @@ test "no key that's sent before a proposal is drawn answers it, and one 0.3 s la
   for (delay, is_enter) in early.sorted() {
     Stdin.after(
       searched + Duration.from_ms(min(delay, stall_ms)),
-      if is_enter { "\r" } else { "\x1b" },
+      if is_enter { "\r" } else { escape },
     )
   }
 
   drawn = searched + Duration.from_ms(stall_ms + 1)
-  Stdin.after(drawn + 300ms, if accepts { "\r" } else { "\x1b" })
+  Stdin.after(drawn + 300ms, if accepts { "\r" } else { escape })
   Stdin.after(drawn + 1s, "sq")
-  Stdin.after(drawn + 2s, "\x03")
+  Stdin.after(drawn + 2s, ctrl_c)
   stall = Stall(if hides_search { 999ms } else { 1001ms }, drawn, tears)
   expect (with Stdout = stall { main.main() }) == 0
 

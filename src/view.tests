@@ -2,18 +2,15 @@
 import system { FakeDisk }
 import ./artwork { Artwork }
 import ./plan { Area, Plan, Story, Volume }
-import ./samples { Sketch, every_kind_of_cut, one_heap, sea_stories, ten_books, three_volumes }
+import ./testing/keystrokes {
+  ctrl_o, ctrl_u, down, end, escape, home, right, set_height, set_limits, set_option, set_size,
+  shift_right, tabs_between, up,
+}
+import ./testing/samples {
+  Sketch, every_kind_of_cut, one_heap, sea_stories, ten_books, three_volumes,
+}
 
 with Fs, Disk, FileInfo, FileControl = FakeDisk.new()
-
-const escape = "\x1b"
-const ctrl_o = "\x0f"
-const up = "\x1b[A"
-const down = "\x1b[B"
-const right = "\x1b[C"
-const shift_right = "\x1b[1;2C"
-const home = "\x1b[H"
-const end = "\x1b[F"
 
 type Screen { app: App, session: ui.Session, idle: Duration = 0s }
 
@@ -111,7 +108,7 @@ table Step     | keys: Str {
   move_up      | "K"
   move_right   | "L"
   add_story    | "aFir\t12\r"
-  edit_story   | "e\t\x1577\r"
+  edit_story   | "e\t{ctrl_u}77\r"
   remove_story | "x"
   pin          | "p"
   add_lane     | "nExtra\r"
@@ -290,7 +287,7 @@ test "an area that's only trimmed at the head is a problem" {
   plan.picture.height = 11_000
   var screen = Screen(plan)
   expect row_of(screen.press(""), 0).ends_with("✓ no problems")
-  frame = screen.press("o\t\t\x1511001\r\t")
+  frame = screen.press(set_height(11_001) + "\t")
   expect row_of(frame, 0) == "Tales unsaved shelf 40 mm ✗ 1 area cut"
   expect row_of(frame, -2) == "Moon: 1300–2300 px, cut at head"
 }
@@ -382,7 +379,7 @@ test "no dialog, and no notice however long, hides the heading or the warning ab
   screen.app.artwork = blank_artwork(150, 110)
   io.make_folders("set")
   io.save("set/plan.json", "someone else's")
-  keys = each("x", "?", "q", "s", "o\tx\r")
+  keys = each<Text>("x", "?", "q", "s", set_option(:picture_width, "x"))
   text = screen.press(keys).text()
   expect text.contains("stale reports")
   expect text.contains(if keys == "x" { "✗ picture 416 px short" } else { "✓ no problems" })
@@ -615,7 +612,7 @@ test "if a report can't be saved, the screen says so, and the plan stays saved" 
 test "stories are added, edited and removed" {
   expect order_after("aFir\t12\r") == "AFB|C|DE"
   expect selected(after_typing("aFir\t12\r")) == "1✓ Fir 12"
-  expect selected(after_typing("jes\t\x155\r")) == "1✗ Birchs 5"  // 7.6 mm is too thin.
+  expect selected(after_typing("jes\t{ctrl_u}5\r")) == "1✗ Birchs 5"  // 7.6 mm is too thin.
   expect order_after("jxxxe") == "|C|DE" and order_after("xxaQuince\t1\r") == "Q|C|DE"
   expect order_after("xaFir\t12\ruu") == "AB|C|DE"
 }
@@ -630,7 +627,9 @@ test "a form with a mistake stays open at that field" {
 
 test "a short screen says why the options were refused" {
   var screen = Screen(three_volumes(), (80, 16))
-  expect screen.press("o\tx\r").text().contains("Picture width (px) must be a whole number")
+  expect screen.press(set_option(:picture_width, "x"))
+    .text()
+    .contains("Picture width (px) must be a whole number")
 }
 
 type Height = Int where 8 <= it <= 24
@@ -647,7 +646,7 @@ test "a refused form shows the reason, the field and the way out" (
   // Only a limit may be blank. Enter may be pressed in any other field.
   count = form.entries.size
   field = form.entries[wrong % count].field
-  spoil = if field is :fewest_pages | :most_pages { "0" } else { "\x15" }
+  spoil = if field is :fewest_pages | :most_pages { "0" } else { ctrl_u }
   frame = screen.press("\t".repeat(wrong % count) + spoil + "\t".repeat(onward % count) + "\r")
   label = field.label
   expect frame.text().contains("{label} must be") and frame.text().contains("Esc cancel")
@@ -665,14 +664,14 @@ test "volumes are added and retitled, and only an empty one is removed" {
 
 test "areas are marked, edited and removed" {
   expect selected(after_typing("\taStar\t990\t0\t20\t20\r")) == "✗ Star cut at 1|2 1✓"
-  expect selected(after_typing("\te\t\x152500\r")) == "✗ Moon cut at 2|3 1✓"
+  expect selected(after_typing("\te\t{ctrl_u}2500\r")) == "✗ Moon cut at 2|3 1✓"
   expect selected(after_typing("\txxe")) == "none marked 1✓"
   expect selected(after_typing("\taStar\t990\t0\t20\t20\ru")) == "✓ Moon 1✓"
 }
 
 test "only the selected area is edited or removed" {
   var screen = Screen(every_kind_of_cut()), expected = every_kind_of_cut()
-  _ = screen.press("\tjjes\t\x151\t\x152\t\x153\t\x154\rjx")
+  _ = screen.press("\tjjes\t{ctrl_u}1\t{ctrl_u}2\t{ctrl_u}3\t{ctrl_u}4\rjx")
   expected.picture.areas[2] = Area { name: "Ships", left: 1, top: 2, width: 3, height: 4 }
   _ = expected.picture.areas.remove(3)
   expect screen.app.plan.value == expected
@@ -695,7 +694,7 @@ test "a change of size is one step for undo, and the screen says what became of 
   width = new_width else 60
   height = max(width * 40 / 60 + nudge, 1)
   var screen = Screen(before)
-  text = screen.press("o\t\x15{width}\t\x15{height}\r").text()
+  text = screen.press(set_size(width, height)).text()
 
   areas = before.picture.areas
   is_scaled = width != 60
@@ -718,11 +717,9 @@ test "a change of size is one step for undo, and the screen says what became of 
 }
 
 test "a change of options recalculates the shelf" {
-  text = after_typing("o\t\t\t\x1564\r").text()
+  text = after_typing(set_option(:section_pages, "64")).text()
   expect text.contains("256 pp") and text.contains("shelf 45.6 mm")
 }
-
-fn set_limits(fewest: Str, most: Str) -> Text { "o{"\t".repeat(14)}\x15{fewest}\t\x15{most}\r" }
 
 test "limits can be undone, and stop no move or save" {
   var screen = Screen(three_volumes())
@@ -741,7 +738,7 @@ test "all the options show at 80 by 24, and the last scrolls into view if warnin
   expect text.contains("│ Title  ") and text.contains("│ Fold margin (mm)  ")
 
   screen.app.artwork = blank_artwork(150, 110)
-  scrolled = screen.press("\t".repeat(16)).text()
+  scrolled = screen.press(tabs_between(:title, :fold_margin)).text()
   expect scrolled.contains("│ Fold margin (mm)  ")
   expect scrolled.contains("The shapes differ: picture.ppm is 150×110, options say 4000×10000.")
 }
@@ -766,7 +763,7 @@ test "no keys put the selection outside the plan" (choices: Choices) {
 
     // Random keys seldom fill a form in correctly.
     if screen.app.dialog is some(:form(form)) and choice % 2 == 0 {
-      _ = screen.press("\x152\t".repeat(form.entries.size) + "\r")
+      _ = screen.press("{ctrl_u}2\t".repeat(form.entries.size) + "\r")
     }
 
     (plan, cursor) = (screen.app.plan, screen.app.cursor)

@@ -7,13 +7,9 @@ import ./layout { Layout }
 import ./main
 import ./plan { Plan }
 import ./reports
-import ./samples { three_volumes }
-
-const sample_plan: [u8] = embed "../sample/plan.json"
-const sample_picture: [u8] = embed "../sample/picture.ppm"
-
-pub const escape = "\x1b"
-pub const ctrl_c = "\x03"
+import ./testing/keystrokes { ctrl_c, ctrl_u, escape, set_height, set_limits }
+import ./testing/sample_set { sample_picture, sample_plan }
+import ./testing/samples { three_volumes }
 
 pub fn in_sample(scene: fn()) {
   scenarios.run(main.main, autostart: false, () => {
@@ -170,8 +166,6 @@ test "whichever step of a save fails, the reports are marked until one finishes"
   })
 }
 
-pub fn set_height(height: Int) -> Text { "o\t\t\x15{height}\r" }
-
 pub fn saved_problems() -> List<Text> {
   csv.rows(text_of("set/slices.csv"), ',')[1..].map(row => row[11])
 }
@@ -201,8 +195,6 @@ test "a picture that's one row short of the head is a problem" with scenarios {
     ]
   })
 }
-
-pub fn set_limits(fewest: Str, most: Str) -> Text { "o{"\t".repeat(14)}\x15{fewest}\t\x15{most}\r" }
 
 test "books outside the page limits are problems" with scenarios {
   in_sample(() => {
@@ -236,7 +228,7 @@ test "three thin books leave most of their spines bare, until the picture is tal
     scenarios.remove_file("set/picture.ppm")
     program = start()
     story = "aTale\t300\r"
-    expect heading(press(program, "t\x15One\r{story}nTwo\r{story}nThree\r{story}"))
+    expect heading(press(program, "t{ctrl_u}One\r{story}nTwo\r{story}nThree\r{story}"))
       .ends_with("shelf 71.8 mm  ✗ picture 5872 px short")
     expect heading(press(program, set_height(8272))).ends_with("✓ no problems")
   })

@@ -1,5 +1,5 @@
 import ./plan { Binding }
-import ./samples { every_kind_of_cut, three_volumes }
+import ./testing/samples { every_kind_of_cut, three_volumes }
 
 test "every cut is named" {
   expect Layout.of(every_kind_of_cut()).cuts.map(cuts => cuts_in_brief(cuts))

@@ -7,17 +7,16 @@ import unix { SignalKind }
 import extra/tui
 import ./driving { start, wait_for }
 import ../src/plan { Plan }
-
-const sample_plan: [u8] = embed "../sample/plan.json"
-const sample_picture: [u8] = embed "../sample/picture.ppm"
+import ../src/testing/keystrokes { ctrl_c, ctrl_z }
+import ../src/testing/sample_set { sample_picture, sample_plan }
 
 // Some of these frames are larger than a terminal's buffer, so they can be left half written.
 table Freeze        | is_paused: Bool | keys: Str {
   unread            | false           | "v"
   paused            | true            | ""
   paused_then_drawn | true            | "v"
-  paused_then_ended | true            | "\x03"
-  paused_then_away  | true            | "\x1a"
+  paused_then_ended | true            | ctrl_c
+  paused_then_away  | true            | ctrl_z
 }
 
 // This stops the output as tcflow(TCOOFF) does. The Ctrl-S never reaches the program.

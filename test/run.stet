@@ -5,6 +5,7 @@ import io
 import tasks
 import extra/tui
 import ./driving { start, wait_for }
+import ../src/testing/keystrokes { end, escape, set_size }
 
 // Types each step's keys and waits for its text, and then quits. After f, that may take no more
 // than the ten seconds that a search has, and a proposal is left on the screen before it's
@@ -72,8 +73,8 @@ fn a_huge_set_is_rearranged() {
 
   play([
     ("", "500 areas cut"),
-    ("o\t\x151\t\x151\r\t", "Sky: 0–1 px"),
-    ("o\t\x151000000\t\x151000000\r", "areas were scaled"),
+    (set_size(1, 1) + "\t", "Sky: 0–1 px"),
+    (set_size(1_000_000, 1_000_000), "areas were scaled"),
     ("j", "Sky: 0–1000000 px"),
   ])
 }
@@ -118,7 +119,7 @@ fn a_search_that_cannot_finish_stops() {
   play([
     ("", "too thick"),
     ("f", "Searching"),
-    ("\x1b", "none found in time"),
+    (escape, "none found in time"),
     ("j", "Tale 2: volume 1"),
     ("f", "none found in time"),
   ])
@@ -173,7 +174,7 @@ fn an_early_enter_leaves_the_proposal_open() {
 
     wait_for(terminal, edit screen, "Enter apply")
     _ = tasks.sleep(500ms)
-    terminal.add("\x1b[F".bytes)
+    terminal.add(end.bytes)
     wait_for(terminal, edit screen, "Volume 50: ")
     if screen.frame(0).text().contains("unsaved") { panic("the plan has changed") }
     terminal.add("\r".bytes)

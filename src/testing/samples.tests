@@ -1,5 +1,6 @@
-// A plan for tests, with numbers that are easy to work with by hand.
-import ./plan { Area, Binding, Picture, Plan, Story, Volume }
+// Plans for tests: small ones to work out by hand, generated ones, and large ones to search.
+import ../plan { Area, Binding, Picture, Plan, Story, Volume }
+import ./sample_set { sample_plan }
 
 // Its books have 96, 208 and 96 pages, and are 10, 15.6 and 10 mm thick. With two gaps that's 40
 // mm, so a millimetre is 100 of the picture's pixels.
@@ -105,8 +106,6 @@ pub fn Sketch.plan(self) -> Plan {
     volumes,
   }
 }
-
-const sample_plan: [u8] = embed "../sample/plan.json"
 
 // The set in sample/.
 pub fn sea_stories() -> Plan { Plan.from_json(sample_plan) }
