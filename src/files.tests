@@ -1,11 +1,11 @@
 import file_details
 import sim
-import system { FakeDisk }
 import tasks
 import ./plan { Place }
+import ./testing/machine
 import ./testing/samples { three_volumes }
 
-with Fs, Disk, FileInfo, FileControl = FakeDisk.new()
+with machine
 
 fn with_first_story_in(volume: Size) -> Plan {
   var plan = three_volumes()

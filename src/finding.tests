@@ -1,25 +1,14 @@
 // These tests run the real main, and find arrangements on its screen of 80 by 24.
-import server/scenarios { HostProcess, write_file }
+import server/scenarios { write_file }
 import ./plan { Plan }
 import ./testing/keystrokes { ctrl_c, escape, set_limits }
-import ./testing/samples { one_heap, sea_stories }
-import ./warnings { exit_after, heading, in_sample, press, start, text_of }
-
-// Returns the lines of the proposal on the screen, with a semicolon between each.
-pub fn proposed(screen: Str) -> Text {
-  inside = screen.cut_text("╭").1 else return "no proposal"
-  rows = inside.cut_text("Enter apply").0.lines()
-  lines = rows[1..rows.size - 1].map(row => row.char_list()[10..70].map(char => "{char}").join(""))
-  lines.map(line => line.trim()).join("; ")
+import ./testing/program {
+  exit_after, heading, in_sample, press, proposed, saved_plan, start, text_of,
 }
+import ./testing/samples { one_heap, sea_stories }
 
 fn volumes(pages: [Int]) -> Text {
   List.filled_by(pages.size, i => "Volume {i + 1}: {pages[i]} pages").join("; ")
-}
-
-pub fn saved_plan(program: HostProcess) -> Plan {
-  expect press(program, "s").contains("Saved")
-  Plan.from_json(text_of("set/plan.json"))
 }
 
 fn titles(plan: Plan, volume: Size) -> Text {

@@ -1,17 +1,9 @@
 // These tests run the real main on a fake terminal. Time is simulated, so waiting takes no time.
-import sockets { FakeSignals }
-import system { FakeDisk, FakeEnv, FakeLog, FakeStdin, FakeStdout }
-import unix { FakeTerminal }
 import ./testing/keystrokes { ctrl_c }
+import ./testing/machine
 import ./testing/samples { three_volumes }
 
-with Env = FakeEnv { vars: Map(), arguments: ["set"] },
-  Fs, Disk, FileInfo, FileControl = FakeDisk.new(),
-  Log = FakeLog.new(),
-  Signals = FakeSignals.new(),
-  Stdin = FakeStdin { input: [], stays_open: true },
-  Stdout, Console = FakeStdout.new(),
-  Terminal = FakeTerminal.new()
+with machine
 
 test "q quits, and the terminal is put back" {
   // If the q were lost, the program would rightly keep running.

@@ -2,7 +2,9 @@
 import csv
 import server/scenarios { HostProcess }
 import ./testing/keystrokes { ctrl_u, escape, set_height, set_limits, set_margin, set_options }
-import ./warnings { exit_after, heading, in_sample, press, saved_problems, start, text_of }
+import ./testing/program {
+  exit_after, heading, in_sample, press, saved_problems, start, text_of, unwrapped,
+}
 
 // Returns the rows of slices.csv, less their problems.
 fn saved_measurements() -> List<Text> {
@@ -14,7 +16,7 @@ test "the Ship is near a fold once the margin is a thousandth more than its dist
   in_sample(() => {
     program = start()
     expect heading(press(program, "")).ends_with("✗ 1 area cut, 1 title too big")
-    expect press(program, "o").words().list().join(" ").contains("│ Fold margin (mm) 0 │")
+    expect unwrapped(press(program, "o")).contains("│ Fold margin (mm) 0 │")
     _ = press(program, escape)
     expect heading(press(program, set_margin("2.836"))).ends_with("✗ 1 area cut, 1 title too big")
 
@@ -70,7 +72,7 @@ test "the margin is saved, and changes only the problems in the reports" with sc
       "title is 11.6 mm too wide; Lighthouse is 3.2 mm from fold",
     ]
 
-    reopened = press(start(), "o").words().list().join(" ")
+    reopened = unwrapped(press(start(), "o"))
     expect reopened.contains("│ Fold margin (mm) 4.5 │") and not reopened.contains("stale")
   })
 }
@@ -93,12 +95,9 @@ test "a move changes which areas are near a fold" with scenarios {
 test "an area that's near a fold takes its place among the other problems" with scenarios {
   in_sample(() => {
     screen = press(start(), set_margin("3") + set_limits("", "576") + set_height(2085) + "s")
-    expect screen.words()
-      .list()
-      .join(" ")
-      .contains(
-        "✗ 1 area cut, 1 area near a fold, 1 title too big, 1 book too thick, picture 1 px short"
-      )
+    expect unwrapped(screen).contains(
+      "✗ 1 area cut, 1 area near a fold, 1 title too big, 1 book too thick, picture 1 px short"
+    )
     expect saved_problems()[2]
       == "Ship is 2.8 mm from fold; 32 pages too many; picture is 1 px short"
   })

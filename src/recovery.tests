@@ -3,11 +3,10 @@ import file_details
 import io
 import system { FileTime }
 import server/scenarios { write_file }
-import ./finding { saved_plan }
 import ./plan { Plan }
 import ./testing/keystrokes { ctrl_c, escape }
+import ./testing/program { exit_after, heading, in_sample, press, saved_plan, start }
 import ./testing/samples { sea_stories }
-import ./warnings { exit_after, heading, in_sample, press, start }
 
 const newer = "The saved plan is newer, and would be replaced."
 

@@ -1,9 +1,8 @@
 // These tests run the real main, and change the picture's size on its screen of 80 by 24.
 import server/scenarios { HostProcess }
-import ./finding { proposed, saved_plan }
 import ./testing/keystrokes { escape, set_option, set_size }
+import ./testing/program { heading, in_sample, press, proposed, saved_plan, start }
 import ./testing/samples { sea_stories }
-import ./warnings { heading, in_sample, press, start }
 
 const scaled = "The protected areas were scaled with the picture."
 const not_scaled = "The protected areas weren't scaled, and need checking."

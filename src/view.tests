@@ -1,44 +1,16 @@
 // A Session runs the view with no terminal.
-import system { FakeDisk }
-import ./artwork { Artwork }
 import ./plan { Area, Plan, Story, Volume }
 import ./testing/keystrokes {
   ctrl_o, ctrl_u, down, end, escape, home, right, set_height, set_limits, set_option, set_size,
   shift_right, tabs_between, up,
 }
+import ./testing/machine
 import ./testing/samples {
   Sketch, every_kind_of_cut, one_heap, sea_stories, ten_books, three_volumes,
 }
+import ./testing/screen { Screen, after_typing, blank_artwork, order_after, row_of, selected }
 
-with Fs, Disk, FileInfo, FileControl = FakeDisk.new()
-
-type Screen { app: App, session: ui.Session, idle: Duration = 0s }
-
-fn Screen.new(plan: Plan, size: (Int, Int) = (80, 24)) -> Screen {
-  Screen { app: App.new(plan), session: ui.Session.new(size) }
-}
-
-fn Screen.press(edit self, keys: Str) -> tui.Frame {
-  @session.send_keys(keys, uses_alt: false)
-  @session.render((edit provider) => with ui.View = edit provider { show(edit @app, "set", @idle) })
-}
-
-fn after_typing(keys: Str) -> tui.Frame {
-  var screen = Screen(three_volumes())
-  screen.press(keys)
-}
-
-// Returns the highlighted words, with one space between each.
-fn selected(frame: tui.Frame) -> Text { ui.highlighted_text(frame).words().list().join(" ") }
-
-// Returns the first letters of the stories, with a bar between volumes.
-fn order_after(keys: Str) -> Text {
-  var screen = Screen(three_volumes())
-  _ = screen.press(keys)
-  screen.app.plan.volumes
-    .map(volume => volume.stories.map(story => story.title[..1]).join(""))
-    .join("|")
-}
+with machine
 
 test "each volume has a lane" {
   text = after_typing("").text()
@@ -224,11 +196,6 @@ test "an area is flagged when a move brings a gap through it, and cleared by und
   expect after_typing("lHu").text().contains("✓ Moon")
 }
 
-// Returns one row of the screen, with one space between words. The last row is -1.
-fn row_of(frame: tui.Frame, row: Int) -> Text {
-  frame.runs()[row.floor_mod(frame.rows)].map(run => run.text).join("").words().list().join(" ")
-}
-
 test "the list of areas names every cut" {
   var screen = Screen(every_kind_of_cut())
   frame = screen.press("")
@@ -405,10 +372,6 @@ test "the count of areas is whole, or ends in an ellipsis" {
 type Side = Int where 1 <= it <= 40
 type Scale = Int where 1 <= it <= 60
 type Slip = Int where -70 <= it <= 70
-
-fn blank_artwork(width: Int, height: Int) -> Frozen<Artwork> {
-  Frozen.of(Artwork.from_ppm("P6 {width} {height} 255 {"...".repeat(width * height)}"))
-}
 
 // The options are a multiple of the artwork's size, give or take about one of the artwork's pixels.
 test "there's a warning exactly when neither way of scaling comes within a pixel" (
@@ -781,22 +744,6 @@ test "? lists the keys" {
 test "the key hints name the keys for pinning and finding" {
   expect row_of(after_typing(""), -1).contains("p pin·f find")
   expect row_of(after_typing("\t"), -1).contains("f find")
-}
-
-// Lets a search take so many turns.
-fn Screen.wait(edit self, turns: Int) -> tui.Frame {
-  for _ in 0..turns {
-    @session.advance(5ms)
-    _ = @press("")
-  }
-
-  @press("")
-}
-
-// Gives the designer time to see what's on the screen, and then types.
-fn Screen.answer(edit self, keys: Str) -> tui.Frame {
-  @idle += 300ms
-  @press(keys)
 }
 
 test "the screen says that it's searching, and keys that are typed meanwhile change nothing" {

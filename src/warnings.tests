@@ -1,44 +1,13 @@
 // These tests run the real main on a copy of the sample, and read its screen of 80 by 24.
-import csv
 import file_details
-import extra/tui
-import server/scenarios { HostProcess, read_file, write_file }
-import ./layout { Layout }
-import ./main
+import server/scenarios { read_file, write_file }
 import ./plan { Plan }
-import ./reports
 import ./testing/keystrokes { ctrl_c, ctrl_u, escape, set_height, set_limits }
-import ./testing/sample_set { sample_picture, sample_plan }
+import ./testing/program {
+  exit_after, heading, in_sample, press, reports_of, saved_problems, start, text_of, unwrapped,
+}
+import ./testing/sample_set { sample_plan }
 import ./testing/samples { three_volumes }
-
-pub fn in_sample(scene: fn()) {
-  scenarios.run(main.main, autostart: false, () => {
-    write_file("set/plan.json", sample_plan)
-    write_file("set/picture.ppm", sample_picture)
-    scene()
-  })
-}
-
-pub fn start() -> HostProcess { scenarios.start_command("set", has_terminal: true) }
-
-// Returns what the screen shows after these keys.
-pub fn press(program: HostProcess, keys: Str) -> Text {
-  program.type_text(keys)
-  scenarios.wait(1s)
-  var pane = tui.Pane.new(80, 24, 0)
-  _ = pane.push(program.terminal_output().bytes)
-  pane.frame(0).text()
-}
-
-pub fn heading(screen: Str) -> Str { screen.cut('\n').0 }
-
-// Types the keys, and returns the exit code, or none if the program is still running.
-pub fn exit_after(program: HostProcess, keys: Str) -> Int? {
-  program.type_text(keys)
-  program.wait_for_exit(1s)
-}
-
-pub fn text_of(path: Str) -> Text { read_file(path) else panic("there's no {path}") }
 
 test "the sample starts with no warning, before a save and after one" with scenarios {
   in_sample(() => {
@@ -88,12 +57,6 @@ test "a report that couldn't be saved is marked, but isn't work to rescue" with 
     if each(false, true) { expect press(program, "q").contains("Save your changes?") }
     expect exit_after(program, ctrl_c) == 130 and read_file("set/unsaved-1.json") is none
   })
-}
-
-// Each report's name, and what saving this plan would write there.
-fn reports_of(plan: Plan) -> List<(Text, Text)> {
-  layout = Layout.of(plan)
-  [("contents.txt", reports.contents(plan, layout)), ("slices.csv", reports.slices(plan, layout))]
 }
 
 table Condition | is_stale: Bool {
@@ -166,10 +129,6 @@ test "whichever step of a save fails, the reports are marked until one finishes"
   })
 }
 
-pub fn saved_problems() -> List<Text> {
-  csv.rows(text_of("set/slices.csv"), ',')[1..].map(row => row[11])
-}
-
 test "a picture that's one row short of the head is a problem" with scenarios {
   in_sample(() => {
     scenarios.remove_file("set/picture.ppm")
@@ -208,13 +167,9 @@ test "books outside the page limits are problems" with scenarios {
     last_four = press(program, "llll")
     expect last_four.count("pages too") == 2 and last_four.contains(" │128 pages too few")
 
-    expect press(program, set_height(2085) + "s")
-      .words()
-      .list()
-      .join(" ")
-      .contains(
-        "✗ 1 area cut, 1 title too big, 1 book too thin, 1 book too thick, picture 1 px short"
-      )
+    expect unwrapped(press(program, set_height(2085) + "s")).contains(
+      "✗ 1 area cut, 1 title too big, 1 book too thin, 1 book too thick, picture 1 px short"
+    )
     expect saved_problems()[2] == "32 pages too many; picture is 1 px short"
     expect saved_problems()[8]
       == "title is 11.6 mm too wide; 128 pages too few; picture is 1 px short"
@@ -342,7 +297,7 @@ test "the notice names the rescued file with the highest number, and counts them
 
     for name in names + other_names { write_file("set/{name}", name) }
     program = start()
-    screen = press(program, "").words().list().join(" ")
+    screen = unwrapped(press(program, ""))
     if names.last() is some(highest) {
       count = if names.size == 1 { "a rescued plan" } else { "{names.size} rescued plans" }
       expect screen.contains(rescue_advice(count, highest).replace("\n", " "))
