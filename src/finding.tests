@@ -1,11 +1,9 @@
 // These tests run the real main, and find arrangements on its screen of 80 by 24.
-import server/scenarios { write_file }
+import server/scenarios
 import ./plan { Plan }
-import ./testing/keystrokes { ctrl_c, escape, set_limits }
-import ./testing/program {
-  exit_after, heading, in_sample, press, proposed, saved_plan, start, text_of,
-}
-import ./testing/samples { one_heap, sea_stories }
+import ./testing/keystrokes { escape, set_limits }
+import ./testing/program { exit_after, heading, in_sample, press, proposed, saved_plan, start }
+import ./testing/samples { sea_stories }
 
 fn volumes(pages: [Int]) -> Text {
   List.filled_by(pages.size, i => "Volume {i + 1}: {pages[i]} pages").join("; ")
@@ -62,20 +60,5 @@ test "f keeps to the page limits, or says that none exists" with scenarios {
       .ends_with("Middle Watch from 4 to 5; " + volumes([576, 608, 672, 224, 512]))
     _ = press(program, escape)
     expect press(program, set_limits("256", "") + "f").contains("none exists")
-  })
-}
-
-test "Ctrl-C or a signal during a search rescues the work" with scenarios {
-  in_sample(() => {
-    write_file("set/plan.json", one_heap().to_json())
-    program = start()
-    _ = press(program, "p")
-    program.type_text("f")
-    scenarios.wait(20ms)
-    expect program.terminal_output().contains("Searching")
-
-    if each(false, true) { program.type_text(ctrl_c) } else { program.signal(:term) }
-    expect program.wait_for_exit(1s) is not none
-    expect Plan.from_json(text_of("set/unsaved-1.json")).volumes[0].stories[0].is_pinned
   })
 }

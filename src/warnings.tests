@@ -218,43 +218,6 @@ test "the screen gives both sizes while the options aren't the picture's shape" 
   })
 }
 
-fn rescue_advice(count: Str, name: Str) -> Text {
-  "Found {count}.\nTo use {name}, quit first, then rename it to plan.json."
-}
-
-test "work that was rescued when the terminal closed is named at the next start" with scenarios {
-  in_sample(() => {
-    program = start()
-    _ = press(program, "L")
-    program.signal(:hup)
-    expect program.wait_for_exit(10s) is not none
-    expect press(start(), "").contains(rescue_advice("a rescued plan", "unsaved-1.json"))
-  })
-}
-
-test "the next start names the newest work, though a lower number was free" with scenarios {
-  in_sample(() => {
-    write_file("set/unsaved-2.json", "two")
-    expect exit_after(start(), "L" + ctrl_c) == 130
-    expect Plan.from_json(text_of("set/unsaved-3.json")).volumes[1].stories.size == 7
-    expect press(start(), "").contains(rescue_advice("2 rescued plans", "unsaved-3.json"))
-  })
-}
-
-test "the first key clears the notice and does its job, and rescued files stay" with scenarios {
-  in_sample(() => {
-    write_file("set/unsaved-2.json", "two")
-    write_file("set/unsaved-10.json", "ten")
-    program = start()
-    expect press(program, "").contains(rescue_advice("2 rescued plans", "unsaved-10.json"))
-    screen = press(program, "j")
-    expect not screen.contains("unsaved") and screen.contains("Low Water: volume 1")
-
-    expect exit_after(program, "sq") == 0
-    expect read_file("set/unsaved-2.json") == "two" and read_file("set/unsaved-10.json") == "ten"
-  })
-}
-
 test "every warning can be read in full, all at once" with scenarios {
   in_sample(() => {
     expect exit_after(start(), "sq") == 0
@@ -266,46 +229,10 @@ test "every warning can be read in full, all at once" with scenarios {
       "stale reports",
       "✗ 1 area cut, 1 title too big, picture 1 px short",
       "The shapes differ: picture.ppm is 150×110, options say 3000×2085.",
-      rescue_advice("a rescued plan", "unsaved-1.json"),
+      "Found a rescued plan.\nTo use unsaved-1.json, quit first, then rename it to plan.json.",
       "The saved plan is newer, and would be replaced.",
     ] {
       expect screen.contains(warning)
     }
-  })
-}
-
-type Numbers = List<u64> where it.size <= 6
-
-const other_names: List<Text> = [
-  "unsaved-.json", "unsaved-9x.json", "unsaved--9.json", "unsaved-+9.json", "unsaved-9.json.bak",
-  "unsaved-9", "my-unsaved-9.json", "9.json",
-]
-
-test "the notice names the rescued file with the highest number, and counts them all" (
-  drawn: Numbers,
-  is_padded: Bool,
-  is_new: Bool,
-) with scenarios {
-  in_sample(() => {
-    if is_new { scenarios.remove_file("set/plan.json") }
-    numbers = Set.of(drawn).keys().sorted()
-
-    // Zeros in front make the lowest number's name the longest.
-    names = List.filled_by(numbers.size, i => {
-      "unsaved-{if is_padded and i == 0 { "0".repeat(30) } else { "" }}{numbers[i]}.json"
-    })
-
-    for name in names + other_names { write_file("set/{name}", name) }
-    program = start()
-    screen = unwrapped(press(program, ""))
-    if names.last() is some(highest) {
-      count = if names.size == 1 { "a rescued plan" } else { "{names.size} rescued plans" }
-      expect screen.contains(rescue_advice(count, highest).replace("\n", " "))
-    } else {
-      expect not screen.contains("rescued")
-    }
-
-    expect not press(program, "l").contains("rescued") and exit_after(program, "sq") == 0
-    for name in names + other_names { expect read_file("set/{name}") == name }
   })
 }

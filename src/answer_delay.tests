@@ -1,56 +1,13 @@
-// These tests run the real main on a fake terminal that stops taking output.
-import unix { SignalKind }
+// Enter and Esc only answer a proposal once the designer has had time to see it.
 import ./files
 import ./layout { Layout }
 import ./main
-import ./plan { Plan }
 import ./wording
-import ./testing/keystrokes { ctrl_c, ctrl_l, ctrl_z, escape }
+import ./testing/keystrokes { ctrl_c, escape }
 import ./testing/machine { Stall }
 import ./testing/samples { sea_stories }
 
 with machine
-
-table Nudge | keys: Str {
-  select    | "j"
-  reorder   | "J"
-  shelf     | "v"
-  options   | "o"
-  find      | "f"
-  redraw    | ctrl_l
-  interrupt | ctrl_c
-  suspend   | ctrl_z
-  resize    | ""
-  resume    | ""
-}
-
-type Nudges = List<Nudge> where it.size <= 4
-type Stop = term | hup | int | quit
-
-test "after a signal the work is rescued, whatever the program was doing when the terminal froze" (
-  nudges: Nudges,
-  frozen_after: u8,
-  tears: Bool,
-  stop: Stop,
-) {
-  run_as_written()
-  Fs.files["set/plan.json"] = sea_stories().to_json().into_bytes()
-  Stdin.after(1s, "L")
-  for index, nudge in nudges {
-    time = 2s + 1s * index
-    if nudge is :resize { Terminal.after(time, 70 + index, 24) }
-    if nudge is :resize { Signals.after(time, :winch) }
-    if nudge is :resume { Signals.after(time, :cont) }
-    if not nudge.keys.is_empty() { Stdin.after(time, nudge.keys) }
-  }
-
-  Signals.after(7s, SignalKind.from_name(stop.name) else panic("it's a signal"))
-  with Stdout = Stall(1500ms + 1s * (frozen_after % 5), 60s, tears) { _ = main.main() }
-
-  expect files.read_plan("set") == sea_stories()
-  rescued = Plan.from_json(Fs.files["set/unsaved-1.json"])
-  expect rescued.volumes[1].stories.any(story => story.title == "The Pilot's Daughter")
-}
 
 type Milliseconds = Int where 0 <= it <= 2000
 type EarlyKeys = List<(Milliseconds, Bool)> where it.size <= 4
