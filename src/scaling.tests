@@ -1,8 +1,9 @@
-// These tests run the real main, and change the picture's size on its screen of 80 by 24.
+// What becomes of the protected areas when the options change the picture's size.
 import server/scenarios { HostProcess }
 import ./testing/keystrokes { escape, set_option, set_size }
 import ./testing/program { heading, in_sample, press, proposed, saved_plan, start }
-import ./testing/samples { sea_stories }
+import ./testing/samples { Sketch, sea_stories }
+import ./testing/screen { Screen }
 
 const scaled = "The protected areas were scaled with the picture."
 const not_scaled = "The protected areas weren't scaled, and need checking."
@@ -67,4 +68,39 @@ test "there's no notice about scaling unless the size changes and there are area
     screen = press(start(), keys)
     expect heading(screen).contains("unsaved") and not screen.contains("scaled")
   })
+}
+
+type NewWidth = Int where 1 <= it <= 200
+type Nudge = Int where -3 <= it <= 3
+
+// The new size is near to the sketch's shape, on either side of the limit.
+test "a change of size is one step for undo, and the screen says what became of the areas" (
+  sketch: Sketch,
+  new_width: NewWidth?,
+  nudge: Nudge,
+) {
+  before = sketch.plan()
+  width = new_width else 60
+  height = max(width * 40 / 60 + nudge, 1)
+  var screen = Screen(before)
+  text = screen.press(set_size(width, height)).text()
+
+  areas = before.picture.areas
+  is_scaled = width != 60
+    and height != 40
+    and ((F64(40 * width) / 60.0 - F64(height)).abs() <= 1.0
+      or (F64(60 * height) / 40.0 - F64(width)).abs() <= 1.0)
+  fits = areas.all(area => area.left + area.width <= width and area.top + area.height <= height)
+  if not is_scaled and not fits {
+    expect text.contains("must be enough to hold") and screen.app.plan.value == before
+    return
+  }
+
+  after = screen.app.plan.picture
+  has_notice = not areas.is_empty() and (width, height) != (60, 40)
+  expect after.width == width and after.height == height
+  expect text.contains("areas were scaled") == (has_notice and is_scaled)
+  expect text.contains("areas weren't scaled, and need checking") == (has_notice and not is_scaled)
+  _ = screen.press("u")
+  expect screen.app.plan.value == before
 }

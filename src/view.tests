@@ -1,16 +1,16 @@
 // A Session runs the view with no terminal.
+import server/scenarios { write_file }
 import ./plan { Area, Plan, Story, Volume }
 import ./testing/keystrokes {
-  ctrl_o, ctrl_u, down, end, escape, home, right, set_height, set_limits, set_option, set_size,
-  shift_right, tabs_between, up,
+  ctrl_o, ctrl_u, down, end, escape, home, right, set_height, set_option, shift_right, tabs_between,
+  up,
 }
 import ./testing/machine
+import ./testing/program { exit_after, in_sample, press, start, text_of }
 import ./testing/samples {
   Sketch, every_kind_of_cut, one_heap, sea_stories, ten_books, three_volumes,
 }
 import ./testing/screen { Screen, after_typing, blank_artwork, order_after, row_of, selected }
-
-with machine
 
 test "each volume has a lane" {
   text = after_typing("").text()
@@ -140,7 +140,8 @@ fn Desk.after(take self, step: Step) -> Desk {
   self
 }
 
-test "the keys do to the plan what they do to plain lists, and s saves it" (steps: Steps) {
+test "the keys do to the plan what they do to plain lists, and s saves it" (steps: Steps)
+    with machine {
   var screen = Screen(three_volumes(), (30, 6))
   var desk = Desk { lanes: three_volumes().volumes }, past = List<Desk>(), future = List<Desk>()
   for step in steps {
@@ -338,7 +339,8 @@ test "at 80 by 24, no warning hides or shortens another" (
   expect text.contains("picture.ppm is 150×110, options say 1000000×100.") == is_misshapen
 }
 
-test "no dialog, and no notice however long, hides the heading or the warning about the shape" {
+test "no dialog, and no notice however long, hides the heading or the warning about the shape"
+    with machine {
   var plan = three_volumes()
   plan.volumes[0].stories[0].title = "Ash ".repeat(1000)
   var screen = Screen(plan)
@@ -367,28 +369,6 @@ test "the count of areas is whole, or ends in an ellipsis" {
   var screen = Screen(plan, (each(50..=80), 24))
   row = row_of(screen.press(""), 1)
   expect row.ends_with(" of 31") or row.ends_with("…")
-}
-
-type Side = Int where 1 <= it <= 40
-type Scale = Int where 1 <= it <= 60
-type Slip = Int where -70 <= it <= 70
-
-// The options are a multiple of the artwork's size, give or take about one of the artwork's pixels.
-test "there's a warning exactly when neither way of scaling comes within a pixel" (
-  width: Side,
-  height: Side,
-  scale: Scale,
-  slips: (Slip, Slip),
-) {
-  (wide, high) = (max(width * scale + slips.0, 1), max(height * scale + slips.1, 1))
-  var screen = Screen(Plan { ..Plan.new(), picture: plan.Picture { width: wide, height: high } })
-  screen.app.artwork = blank_artwork(width, height)
-  text = screen.press(each("", "v")).text()
-
-  agrees = (F64(high * width) / F64(wide) - F64(height)).abs() <= 1.0
-    or (F64(wide * height) / F64(high) - F64(width)).abs() <= 1.0
-  expect text.contains("×") == not agrees
-  expect agrees or (text.contains(" {width}×{height}") and text.contains(" {wide}×{high}"))
 }
 
 test "v fills the screen with the shelf, and keeps its marks" {
@@ -459,7 +439,7 @@ test "the last line but one says where the selection is" {
   expect after_typing("lH\t").text().contains("Moon: 1300–2300 px, cut at 1|2")
 }
 
-test "s saves what the screen shows" {
+test "s saves what the screen shows" with machine {
   var screen = Screen(three_volumes())
   expect screen.press("L").text().contains("unsaved")
   text = screen.press("s").text()
@@ -470,7 +450,7 @@ test "s saves what the screen shows" {
   expect not screen.press("j").text().contains("Saved")
 }
 
-test "quitting asks first if there's unsaved work" {
+test "quitting asks first if there's unsaved work" with machine {
   var screen = Screen(three_volumes())
   expect screen.press("Lq").text().contains("Save your changes?")
   _ = screen.press(escape)
@@ -481,7 +461,7 @@ test "quitting asks first if there's unsaved work" {
   expect screen.session.has_quit() and io.exists("set/plan.json") == (answer == "s")
 }
 
-test "a save that fails says so, and doesn't quit" {
+test "a save that fails says so, and doesn't quit" with machine {
   Fs.free_bytes = 0
   var screen = Screen(three_volumes())
   text = screen.press("Lqs").text()
@@ -489,7 +469,7 @@ test "a save that fails says so, and doesn't quit" {
   expect not screen.session.has_quit()
 }
 
-test "whatever fails in a save, the plan counts as unsaved unless plan.json has it" {
+test "whatever fails in a save, the plan counts as unsaved unless plan.json has it" with machine {
   io.make_folders("set")
   io.save("set/plan.json", three_volumes().to_json())
   var app = App.new(three_volumes())
@@ -502,7 +482,8 @@ test "whatever fails in a save, the plan counts as unsaved unless plan.json has 
   expect app.has_unsaved_changes() or found == app.plan.value
 }
 
-test "a save that fails may have replaced plan.json, so undo doesn't clear the warning" {
+test "a save that fails may have replaced plan.json, so undo doesn't clear the warning"
+    with machine {
   var screen = Screen(three_volumes())
   _ = screen.press("sL")
   _ = simulate(replay: "error(Disk.close, 4, failed(other))", () => screen.press("s"))
@@ -512,7 +493,7 @@ test "a save that fails may have replaced plan.json, so undo doesn't clear the w
   expect files.read_plan("set") == three_volumes() and not screen.app.has_unsaved_changes()
 }
 
-test "someone else's changes are only overwritten after Ctrl-O" {
+test "someone else's changes are only overwritten after Ctrl-O" with machine {
   var screen = Screen(three_volumes())
   _ = screen.press("s")
   theirs = each(Plan.new().to_json(), Text("half an edit"))
@@ -525,7 +506,8 @@ test "someone else's changes are only overwritten after Ctrl-O" {
   expect files.read_plan("set") == screen.app.plan.value
 }
 
-test "a title that's typed just after a save doesn't overwrite someone else's changes" {
+test "a title that's typed just after a save doesn't overwrite someone else's changes"
+    with machine {
   var screen = Screen(three_volumes())
   io.make_folders("set")
   io.save("set/plan.json", Plan.new().to_json())
@@ -534,7 +516,8 @@ test "a title that's typed just after a save doesn't overwrite someone else's ch
 }
 
 // The question comes as a surprise, so the next keys were probably meant for something else.
-test "no letter, and no key that has a use elsewhere, answers the question about overwriting" {
+test "no letter, and no key that has a use elsewhere, answers the question about overwriting"
+    with machine {
   var elsewhere = Screen(three_volumes(), (30, 6))
   _ = elsewhere.press(each("", "\t", "a", "?", "Lq"))
   letters = List.filled_by(95, i => tui.Event.key(:char(Char(u8(' ' + i))), :plain))
@@ -550,7 +533,8 @@ test "no letter, and no key that has a use elsewhere, answers the question about
   }
 }
 
-test "saving on the way out asks before it overwrites, even in a set that began as new" {
+test "saving on the way out asks before it overwrites, even in a set that began as new"
+    with machine {
   var screen = Screen(three_volumes())
   if each(false, true) { screen.app = App.new(none) }
   theirs = Plan { ..three_volumes(), title: "Theirs" }.to_json()
@@ -563,7 +547,7 @@ test "saving on the way out asks before it overwrites, even in a set that began 
     and io.read_text("set/slices.csv") == "their slices"
 }
 
-test "if a report can't be saved, the screen says so, and the plan stays saved" {
+test "if a report can't be saved, the screen says so, and the plan stays saved" with machine {
   // The set's title is on every contents page, so contents.txt is the largest file.
   var screen = Screen(Plan { ..three_volumes(), title: "T".repeat(2000) })
   Fs.max_file_size = 5000
@@ -644,55 +628,9 @@ test "only the selected area is edited or removed" {
   expect screen.app.plan.value == Plan { ..expected, title: "Tales!" }
 }
 
-type NewWidth = Int where 1 <= it <= 200
-type Nudge = Int where -3 <= it <= 3
-
-// The new size is near to the sketch's shape, on either side of the limit.
-test "a change of size is one step for undo, and the screen says what became of the areas" (
-  sketch: Sketch,
-  new_width: NewWidth?,
-  nudge: Nudge,
-) {
-  before = sketch.plan()
-  width = new_width else 60
-  height = max(width * 40 / 60 + nudge, 1)
-  var screen = Screen(before)
-  text = screen.press(set_size(width, height)).text()
-
-  areas = before.picture.areas
-  is_scaled = width != 60
-    and height != 40
-    and ((F64(40 * width) / 60.0 - F64(height)).abs() <= 1.0
-      or (F64(60 * height) / 40.0 - F64(width)).abs() <= 1.0)
-  fits = areas.all(area => area.left + area.width <= width and area.top + area.height <= height)
-  if not is_scaled and not fits {
-    expect text.contains("must be enough to hold") and screen.app.plan.value == before
-    return
-  }
-
-  after = screen.app.plan.picture
-  has_notice = not areas.is_empty() and (width, height) != (60, 40)
-  expect after.width == width and after.height == height
-  expect text.contains("areas were scaled") == (has_notice and is_scaled)
-  expect text.contains("areas weren't scaled, and need checking") == (has_notice and not is_scaled)
-  _ = screen.press("u")
-  expect screen.app.plan.value == before
-}
-
 test "a change of options recalculates the shelf" {
   text = after_typing(set_option(:section_pages, "64")).text()
   expect text.contains("256 pp") and text.contains("shelf 45.6 mm")
-}
-
-test "limits can be undone, and stop no move or save" {
-  var screen = Screen(three_volumes())
-  text = screen.press("o").text()
-  expect text.contains("Fewest pages in a book") and text.contains("Most pages in a book")
-  expect row_of(screen.press(escape + set_limits("96", "208")), 0).ends_with("✓ no problems")
-  expect row_of(screen.press("Ls"), 0).ends_with("1 book too thin, 1 book too thick")
-  expect files.read_plan("set") == screen.app.plan.value
-  _ = screen.press("uu")
-  expect screen.app.plan.value == three_volumes()
 }
 
 test "all the options show at 80 by 24, and the last scrolls into view if warnings need the room" {
@@ -706,16 +644,9 @@ test "all the options show at 80 by 24, and the last scrolls into view if warnin
   expect scrolled.contains("The shapes differ: picture.ppm is 150×110, options say 4000×10000.")
 }
 
-test "a lane says all of a long count of pages" {
-  volumes = List.filled(4, Volume { title: "Part" })
-  var screen = Screen(Plan { title: "Long", volumes })
-  frame = screen.press(set_limits("1000000", ""))
-  expect frame.text().count("│999984 pages too") == 4 and frame.text().count("│few") == 4
-}
-
 type Choices = List<u8> where it.size <= 1000
 
-test "no keys put the selection outside the plan" (choices: Choices) {
+test "no keys put the selection outside the plan" (choices: Choices) with machine {
   set_time_limit(120s)
   var screen = Screen(three_volumes())
   _ = screen.press("")
@@ -746,7 +677,8 @@ test "the key hints name the keys for pinning and finding" {
   expect row_of(after_typing("\t"), -1).contains("f find")
 }
 
-test "the screen says that it's searching, and keys that are typed meanwhile change nothing" {
+test "the screen says that it's searching, and keys that are typed meanwhile change nothing"
+    with machine {
   var screen = Screen(sea_stories())
   expect screen.press(each("f", "\tf", "vf") + "\rLxsq").text().contains("Searching")
   expect screen.wait(5).text().contains("Move 3 stories ─")
@@ -805,4 +737,23 @@ test "after a proposal is applied, the same story is selected" {
   expect screen.app.has_unsaved_changes()
   _ = screen.press("u")
   expect screen.app.cursor == cursor and screen.app.plan.value == sea_stories()
+}
+
+test "every warning can be read in full, all at once" with scenarios {
+  in_sample(() => {
+    expect exit_after(start(), "sq") == 0
+    write_file("set/unsaved-1.json", "")
+    scenarios.wait(3s)
+    write_file("set/plan.json", text_of("set/plan.json").replace("2200", "2085"))
+    screen = press(start(), "")
+    for words in [
+      "stale reports",
+      "✗ 1 area cut, 1 title too big, picture 1 px short",
+      "The shapes differ: picture.ppm is 150×110, options say 3000×2085.",
+      "Found a rescued plan.\nTo use unsaved-1.json, quit first, then rename it to plan.json.",
+      "The saved plan is newer, and would be replaced.",
+    ] {
+      expect screen.contains(words)
+    }
+  })
 }

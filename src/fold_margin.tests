@@ -1,4 +1,4 @@
-// These tests run the real main, and set the fold margin on its screen of 80 by 24.
+// The fold margin, on the screen and in the saved files.
 import csv
 import server/scenarios { HostProcess }
 import ./testing/keystrokes { ctrl_u, escape, set_height, set_limits, set_margin, set_options }
