@@ -5,7 +5,8 @@ import ./main
 import ./wording
 import ./testing/keystrokes { ctrl_c, escape }
 import ./testing/machine { Stall }
-import ./testing/samples { sea_stories }
+import ./testing/samples { one_heap, sea_stories }
+import ./testing/screen { Screen }
 
 with machine
 
@@ -47,4 +48,13 @@ test "no key that's sent before a proposal is drawn answers it, and one 0.3 s la
   } else {
     saved == sea_stories()
   }
+}
+
+test "keys that are typed behind the Esc that stops a search don't answer its proposal" {
+  var screen = Screen(one_heap())
+  _ = screen.answer("f")
+  _ = screen.wait(3)
+  expect screen.answer(escape + each("\r", escape)).text().contains("Enter apply")
+  expect screen.app.plan.value == one_heap()
+  expect not screen.answer(escape).text().contains("Enter apply")
 }
