@@ -1,8 +1,10 @@
 // What the keys do to the plan: moving, pinning, adding, editing, removing and undo.
+import server/scenarios
 import ./files
 import ./plan { Area, Plan, Story, Volume }
-import ./testing/keystrokes { ctrl_u, set_option, shift_right }
+import ./testing/keystrokes { ctrl_u, delete, set_option, shift_right }
 import ./testing/machine
+import ./testing/program { heading, in_sample, press, start, unwrapped }
 import ./testing/samples { every_kind_of_cut, three_volumes }
 import ./testing/screen { Screen, after_typing, order_after, selected }
 
@@ -217,4 +219,43 @@ test "no keys put the selection outside the plan" (choices: Choices) with machin
     expect cursor.row < max(plan.volumes[cursor.volume].stories.size, 1)
     expect screen.app.area < max(plan.picture.areas.size, 1)
   }
+}
+
+test "Delete removes a story, and Enter edits one" with scenarios {
+  in_sample(() => {
+    program = start()
+    screen = press(program, "j" + delete)
+    expect screen.contains("\nRemoved Low Water. Press u to undo.\n")
+    expect screen.contains("\n│448 pp ") and heading(screen).contains("shelf 227.6 mm")
+
+    form = unwrapped(press(program, "u\r"))
+    expect ["Edit the story", "│ Title Low Water │", "│ Pages 47 │"].all(row => form.contains(row))
+  })
+}
+
+test "Delete removes an area, and Enter edits the next" with scenarios {
+  in_sample(() => {
+    program = start()
+    screen = press(program, "\tjj" + delete)
+    expect screen.contains("\nRemoved Whale. Press u to undo.\n")
+    expect heading(screen).ends_with("✗ 1 title too big")
+
+    form = unwrapped(press(program, "\r"))
+    expect form.contains("Edit the area")
+    for row in [
+      "Name Lighthouse", "Left (px) 2620", "Top (px) 480", "Width (px) 260", "Height (px) 960",
+    ] {
+      expect form.contains("│ {row} │")
+    }
+  })
+}
+
+test "X says why a volume can't be removed, or that it has been" with scenarios {
+  in_sample(() => {
+    program = start()
+    screen = press(program, "X")
+    expect screen.contains("\nMove this volume's stories out first.\n")
+      and not screen.contains("unsaved")
+    expect press(program, "nExtra\rX").contains("\nRemoved Extra. Press u to undo.\n")
+  })
 }

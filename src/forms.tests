@@ -1,3 +1,4 @@
+import ./testing/keystrokes { option_fields }
 import ./testing/samples { three_volumes }
 
 // Returns the complaint about one field, when the others are left as they were.
@@ -56,4 +57,20 @@ test "no number in any field makes a form panic" {
   text =
     each("-1", "0", "0.001", "10", "11", "10000", "10001", "1000000", "1000001", "9".repeat(30))
   expect not complaint(each(:options, :area(0)), each(Field.all), text).is_empty()
+}
+
+test "of two mistakes in the options, the one that's higher up is reported" {
+  for index, first in option_fields {
+    for second in option_fields[index + 1..] {
+      var form = Form.new(:options, three_volumes())
+      for edit each in form.entries {
+        if each.field == first or each.field == second {
+          each.text = if each.field is :title { "" } else { "x" }
+        }
+      }
+
+      expect form.applied_to(three_volumes()) fails Mistake { field: reported, .. }
+        and reported == first
+    }
+  }
 }

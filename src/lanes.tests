@@ -1,5 +1,7 @@
+import server/scenarios
 import ./plan { Plan, Story, Volume }
 import ./testing/keystrokes { down, end, home, right, up }
+import ./testing/program { in_sample, press, start, unwrapped }
 import ./testing/screen { Screen, after_typing, row_of, selected }
 
 test "each volume has a lane" {
@@ -52,4 +54,19 @@ test "a title stops fitting when its book gets too thin" {
   expect after_typing("").text().count("✓ title fits") == 3
   text = after_typing("lH").text()
   expect text.contains("✗ 2 mm too wide") and text.contains("1 title too big")
+}
+
+test "an arrow at either end of the lanes says that there are more" with scenarios {
+  in_sample(() => {
+    program = start()
+    first = press(program, "")
+    expect unwrapped(first)
+      .contains("│1 Harbour Lights │2 The Long Swell │3 Whalers │4 Night Watches ▶ │")
+    expect first.contains("▶\n") and not first.contains("◀")
+
+    last = press(program, "llll")
+    expect unwrapped(last)
+      .contains("◀2 The Long Swell │3 Whalers │4 Night Watches │5 Wreckers, Pilot… │")
+    expect last.contains("\n◀") and not last.contains("▶")
+  })
 }

@@ -2,7 +2,7 @@
 import server/scenarios
 import ./files
 import ./plan { Plan, Volume }
-import ./testing/keystrokes { escape, set_height, set_limits }
+import ./testing/keystrokes { escape, set_height, set_limits, set_options }
 import ./testing/machine
 import ./testing/program { in_sample, press, saved_problems, start, unwrapped }
 import ./testing/samples { three_volumes }
@@ -45,4 +45,11 @@ test "a lane says all of a long count of pages" {
   var screen = Screen(Plan { title: "Long", volumes })
   frame = screen.press(set_limits("1000000", ""))
   expect frame.text().count("│999984 pages too") == 4 and frame.text().count("│few") == 4
+}
+
+test "a mistake in the lettering is reported before one in the page limits" with scenarios {
+  in_sample(() => {
+    screen = press(start(), set_options([(:line_height, "0"), (:most_pages, "0")]))
+    expect screen.contains("Title line height (mm) must be") and screen.count("must be") == 1
+  })
 }

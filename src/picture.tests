@@ -1,5 +1,5 @@
 // A picture that stops short of the head of the spines, and a picture.ppm of another shape.
-import server/scenarios { read_file }
+import server/scenarios { read_file, write_file }
 import ./plan { Plan }
 import ./testing/keystrokes { ctrl_u, set_height }
 import ./testing/program {
@@ -95,4 +95,16 @@ test "there's a warning exactly when neither way of scaling comes within a pixel
     or (F64(wide * height) / F64(high) - F64(width)).abs() <= 1.0
   expect text.contains("×") == not agrees
   expect agrees or (text.contains(" {width}×{height}") and text.contains(" {wide}×{high}"))
+}
+
+test "picture.ppm is only read at the start" with scenarios {
+  in_sample(() => {
+    program = start()
+    _ = press(program, "")
+    write_file("set/picture.ppm", "P6 30 30 255 {"...".repeat(30 * 30)}")
+    for key in ["j", "s"] { expect not press(program, key).contains("The shapes differ") }
+    expect exit_after(program, "q") == 0
+    expect press(start(), "")
+      .contains("The shapes differ: picture.ppm is 30×30, options say 3000×2200.")
+  })
 }

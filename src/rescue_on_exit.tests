@@ -1,5 +1,6 @@
 // Unsaved work is rescued when Ctrl-C, a signal or a closed terminal ends the program, whatever it
 // was doing.
+import io
 import unix { SignalKind }
 import server/scenarios { HostProcess, write_file }
 import ./files
@@ -7,7 +8,8 @@ import ./main
 import ./plan { Plan }
 import ./testing/keystrokes { ctrl_c, ctrl_l, ctrl_z }
 import ./testing/machine { Stall }
-import ./testing/program { in_sample, press, start, text_of }
+import ./testing/program { exit_after, heading, in_sample, press, start, text_of }
+import ./testing/sample_set { sample_plan }
 import ./testing/samples { one_heap, sea_stories, three_volumes }
 
 test "Ctrl-C isn't a success, and keeps unsaved work, even from a dialog" with machine {
@@ -159,4 +161,26 @@ test "after a signal the work is rescued, whatever the program was doing when th
   expect files.read_plan("set") == sea_stories()
   rescued = Plan.from_json(Fs.files["set/unsaved-1.json"])
   expect rescued.volumes[1].stories.any(story => story.title == "The Pilot's Daughter")
+}
+
+test "Ctrl-Z rescues nothing, and the work is still there for Ctrl-C to rescue" with scenarios {
+  in_sample(() => {
+    program = start()
+    _ = press(program, "L")
+    expect press(program, ctrl_z).is_blank()
+    scenarios.main_host()
+      .run_function(() => { expect io.list_names("set") == ["picture.ppm", "plan.json"] })
+
+    expect text_of("set/plan.json") == sample_plan
+
+    program.signal(:cont)
+    screen = press(program, "")
+    expect heading(screen).contains("unsaved")
+    expect screen.contains("\nThe Pilot's Daughter: volume 2, pages 7–90\nShift+")
+
+    expect exit_after(program, ctrl_c) == 130
+    expect program.terminal_output().contains(
+      "spines: your unsaved plan is in set/unsaved-1.json. To use it, rename it to plan.json."
+    )
+  })
 }

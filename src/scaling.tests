@@ -1,6 +1,6 @@
 // What becomes of the protected areas when the options change the picture's size.
 import server/scenarios { HostProcess }
-import ./testing/keystrokes { escape, set_option, set_size }
+import ./testing/keystrokes { escape, set_option, set_options, set_size }
 import ./testing/program { heading, in_sample, press, proposed, saved_plan, start }
 import ./testing/samples { Sketch, sea_stories }
 import ./testing/screen { Screen }
@@ -103,4 +103,23 @@ test "a change of size is one step for undo, and the screen says what became of 
   expect text.contains("areas weren't scaled, and need checking") == (has_notice and not is_scaled)
   _ = screen.press("u")
   expect screen.app.plan.value == before
+}
+
+test "a new size and a new fold margin, in one visit to the options, are one change"
+    with scenarios {
+  in_sample(() => {
+    program = start()
+    screen = press(program, set_options([
+      (:picture_width, "6000"),
+      (:picture_height, "4400"),
+      (:fold_margin, "3"),
+    ]))
+    expect screen.contains(scaled) and screen.contains("✗ Ship 2.8 mm from fold")
+
+    undone = press(program, "u")
+    expect undone.contains("✓ Ship") and not undone.contains("unsaved")
+    _ = press(program, "r")
+    expect saved_plan(program).fold_margin_mm == 3
+    expect saved_areas(program)[1] == "Ship 1380, 1520, 1040, 1440"
+  })
 }

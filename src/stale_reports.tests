@@ -1,8 +1,9 @@
 // When the heading says "stale reports", and what clears that.
+import csv
 import file_details
 import server/scenarios { read_file, write_file }
 import ./plan { Plan }
-import ./testing/keystrokes { ctrl_c, escape }
+import ./testing/keystrokes { ctrl_c, ctrl_u, escape }
 import ./testing/program { exit_after, heading, in_sample, press, reports_of, start, text_of }
 import ./testing/sample_set { sample_plan }
 import ./testing/samples { three_volumes }
@@ -124,5 +125,15 @@ test "whichever step of a save fails, the reports are marked until one finishes"
     for (name, text) in reports_of(Plan.from_json(text_of("set/plan.json"))) {
       expect read_file("set/{name}") == text
     }
+  })
+}
+
+test "a title that slices.csv guards with an apostrophe doesn't make it stale" with scenarios {
+  in_sample(() => {
+    expect exit_after(start(), "t{ctrl_u}1914-1918\rsq") == 0
+    expect csv.rows(text_of("set/slices.csv"), ',')[1][2] == "'1914-1918"
+    expect text_of("set/contents.txt").contains("\nVolume 1: 1914-1918\n")
+    screen = press(start(), "")
+    expect screen.contains("1 1914-1918") and not screen.contains("stale reports")
   })
 }

@@ -7,6 +7,7 @@ pub const ctrl_l = "\x0c"
 pub const ctrl_o = "\x0f"
 pub const ctrl_u = "\x15"
 pub const ctrl_z = "\x1a"
+pub const delete = "\x1b[3~"
 pub const up = "\x1b[A"
 pub const down = "\x1b[B"
 pub const right = "\x1b[C"
