@@ -4,6 +4,7 @@ import ./app { App }
 import ./lanes
 import ./layout { Layout }
 import ./wording
+import ./scrolling
 
 pub fn draw(edit frame: Frame, app: App, layout: Layout) {
   has_focus = app.focus is :areas
@@ -18,7 +19,7 @@ pub fn draw(edit frame: Frame, app: App, layout: Layout) {
   }
 
   visible = max(frame.rows - 1, 0)
-  first = lanes.first_visible(app.area, visible, areas.size)
+  first = scrolling.first_visible(app.area, visible, areas.size)
   end = min(first + visible, areas.size)
   for index in first..end {
     is_good = not layout.is_flagged(index)

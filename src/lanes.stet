@@ -3,6 +3,7 @@ import extra/tui { Frame, Style }
 import ./app { App }
 import ./layout { Layout }
 import ./wording
+import ./scrolling
 
 const min_lane_columns = 19
 const plain = Style {}
@@ -11,7 +12,7 @@ const dim = Style { dim: true }
 pub fn draw(edit frame: Frame, app: App, layout: Layout) {
   count = app.plan.volumes.size
   visible = (frame.columns / min_lane_columns).clamp(1, count)
-  first = first_visible(app.cursor.volume, visible, count)
+  first = scrolling.first_visible(app.cursor.volume, visible, count)
   for slot in 0..visible {
     left = frame.columns * slot / visible
     right = frame.columns * (slot + 1) / visible
@@ -22,11 +23,6 @@ pub fn draw(edit frame: Frame, app: App, layout: Layout) {
 
   if first > 0 { frame.put(0, 0, "◀", plain) }
   if first + visible < count { frame.put(frame.columns - 1, 0, "▶", plain) }
-}
-
-// Scrolls so that the selected item is near the middle of those that are shown.
-pub fn first_visible(selected: Int, visible: Int, count: Int) -> Size {
-  max(min(selected - visible / 2, count - visible), 0)
 }
 
 fn draw_lane(edit frame: Frame, app: App, layout: Layout, index: Size) {
@@ -65,7 +61,7 @@ fn draw_lane(edit frame: Frame, app: App, layout: Layout, index: Size) {
 
   count = volume.stories.size
   visible = max(frame.rows - top, 0)
-  first = if is_current { first_visible(app.cursor.row, visible, count) } else { 0 }
+  first = if is_current { scrolling.first_visible(app.cursor.row, visible, count) } else { 0 }
   end = min(first + visible, count)
   for row in first..end {
     story = volume.stories[row]

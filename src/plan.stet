@@ -137,7 +137,7 @@ pub data Plan {
   volumes: List<Volume>,
 } where volumes.size >= 1, "a set needs at least one volume"
 
-// A fold margin of 0 is left out, so that a plan that has no use for one is saved as it always was.
+// A fold margin of 0 is left out of plan.json, and a file that gives none has a margin of 0.
 pub Plan is Json {
   is_saved = true
   omits_defaults = true

@@ -14,7 +14,7 @@ test "settings that are left out take their defaults" {
   expect plan.binding == Binding { leaf_mm: 0.085 } and plan.lettering == Lettering {}
 }
 
-test "an older plan has no pins and no limits, and is saved without them" {
+test "a file that gives no pins or limits has none, and is saved without them" {
   plan = Plan.from_json(
     `{"title":"Set","volumes":[{"title":"One","stories":[{"title":"A","pages":1}]}]}`
   )
@@ -23,7 +23,7 @@ test "an older plan has no pins and no limits, and is saved without them" {
   expect not plan.to_json().contains(each("is_pinned", "fewest_pages", "most_pages"))
 }
 
-test "an older plan has a fold margin of 0, and is saved with just the members that it had" {
+test "a file that gives no fold margin has one of 0, which is left out when it's saved" {
   plan = Plan.from_json(with_member(`"binding":{}`))
   expect plan.fold_margin_mm == 0 and not plan.to_json().contains("fold_margin")
   expect plan.to_json().contains(each("section_pages", "line_height_mm", "areas"))

@@ -147,7 +147,7 @@ fn section_width(binding: plan.Binding) -> Int {
 
 fn sections_for(book: layout.Book, binding: plan.Binding) -> Span {
   // No thickness helps a title that's too long.
-  if book.title.spare_length < 0 { return Span { low: 1, high: 0 } }
+  if book.title.spare_length < 0 { return Span.empty() }
 
   leaves_for_title = book.spine - book.title.spare_width - Mm(binding.covers_mm)
   Span {
@@ -184,7 +184,7 @@ fn totals_for_end_folds(plan: Plan) -> Span {
 
   to_sides = picture.areas.map(area => min(area.left, picture.width - area.left - area.width))
   pixels = to_sides.min() else return any_total
-  if pixels == 0 { return Span { low: 1, high: 0 } }
+  if pixels == 0 { return Span.empty() }
   shelf_width = (plan.fold_margin_mm.units * picture.width).ceil_div(pixels)
   leaves_width = shelf_width - bare_width(plan.volumes.size, binding)
   Span { low: leaves_width.ceil_div(section_width(binding)), high: no_limit }
@@ -249,7 +249,7 @@ pub fn Puzzle.reach_on_shelf(self, volume: Size, total: Int) -> Span {
     if not sections.is_empty() { return Span { ..widest, low: sections.low } }
   }
 
-  Span { low: 1, high: 0 }
+  Span.empty()
 }
 
 // The places along the shelf where a gap that began there would cut an area, or leave one near a

@@ -80,8 +80,8 @@ test "no volume is emptied, even if that would clear the problems" {
 
 fn is_clear(plan: Plan) -> Bool { wording.problems(Layout.of(plan)).is_empty() }
 
-// How the ticket ranks an arrangement: by the stories moved, the difference in pages between the
-// thickest and thinnest books, and the length of the moved stories.
+// The best arrangement has the lowest rank: the count of moved stories, then the difference in
+// pages between the thickest and thinnest books, and then the length of the moved stories.
 type Rank = (Int, Int, Int)
 
 // Lays out every way of sharing the unpinned stories, and returns the best rank of those that are

@@ -3,6 +3,8 @@
 // The numbers from `low` to `high`, both included. It's empty if `low` is the greater.
 pub data Span { low: Int, high: Int }
 
+pub fn Span.empty() -> Span { Span { low: 1, high: 0 } }
+
 pub fn Span.at(number: Int) -> Span { Span { low: number, high: number } }
 
 pub fn Span.is_empty(self) -> Bool { @low > @high }

@@ -48,7 +48,7 @@ pub type Thorough {
 // The plan has to have a problem, since this begins at one move.
 pub fn Thorough.new(puzzle: Puzzle) -> Thorough {
   Thorough {
-    unsifted: if has_room_for_longest(puzzle) { puzzle.totals } else { Span { low: 1, high: 0 } },
+    unsifted: if has_room_for_longest(puzzle) { puzzle.totals } else { Span.empty() },
     places: puzzle.pieces.map(piece => some(piece.home.volume)),
   }
 }
@@ -122,7 +122,7 @@ fn Thorough.bounds(self, draft: Draft, total: Int, best: Solution?) -> Span {
   cost = best?.cost else return anything
   if cost.moves > @moves { return anything }
   spread = if draft.length < cost.length { cost.spread } else { cost.spread - 1 }
-  if draft.thickest - draft.thinnest > spread { return Span { low: 1, high: 0 } }
+  if draft.thickest - draft.thinnest > spread { return Span.empty() }
   Span { low: draft.thickest - spread, high: draft.thinnest + spread }
 }
 
