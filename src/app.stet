@@ -2,8 +2,9 @@
 import ./artwork { Artwork }
 import ./forms { Form, Subject }
 import ./layout { Layout }
-import ./plan { Picture, Place, Plan, Story }
+import ./plan { Place, Plan, Story }
 import ./proposal { Proposal }
+import ./scaling { AreaFate }
 import ./search { Search }
 import ./wording
 
@@ -164,30 +165,27 @@ pub fn App.edit_story(edit self) {
 
 // Applies the form and closes it, or leaves it open with its mistake.
 pub fn App.submit(edit self, form: Form) {
-  changed = form.applied_to(@plan.value) catch mistake {
+  change = form.applied_to(@plan.value) catch mistake {
     @dialog = :form(Form { ..form, mistake })
     return
   }
 
   @dialog = none
-  @notice = scaling_notice(@plan.picture, changed.picture)
-  @change_to(changed)
+  @change_to(change.plan)
   match form.subject {
     :new_story(place) => @cursor = place
     :new_volume(index) => @select(index, 0)
     :new_area => @select_area(@plan.picture.areas.size - 1)
-    :story(_) | :volume(_) | :area(_) | :options => {}
+    :options => @notice = scaling_notice(change.area_fate)
+    :story(_) | :volume(_) | :area(_) => {}
   }
 }
 
-// Says what became of the areas, if the picture's size has changed.
-fn scaling_notice(before: Picture, after: Picture) -> Notice? {
-  if after.areas.is_empty() or (after.width, after.height) == (before.width, before.height) {
-    none
-  } else if before.scales_to(after.width, after.height) {
-    :done("The protected areas were scaled with the picture.")
-  } else {
-    :warning("The protected areas weren't scaled, and need checking.")
+fn scaling_notice(fate: AreaFate) -> Notice? {
+  match fate {
+    :unaffected => none
+    :scaled => :done("The protected areas were scaled with the picture.")
+    :left_at_their_pixels => :warning("The protected areas weren't scaled, and need checking.")
   }
 }
 

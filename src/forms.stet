@@ -2,8 +2,9 @@
 import unicode
 import ./plan {
   Area, Binding, Count, Lettering, Mm, Offset, Picture, Place, Plan, SectionSize, Story, Title,
-  Volume, is_rescan, marks_the_same,
+  Volume,
 }
+import ./scaling { AreaFate, calls_for_scaling, marks_the_same }
 import ./wording
 
 pub type Subject =
@@ -44,6 +45,9 @@ pub table Field  | label: Str {
 pub data Entry { field: Field, text: Text = "" }
 pub data Form { subject: Subject, heading: Text, entries: List<Entry>, mistake: Mistake? = none }
 pub data Mistake { field: Field, message: Text }
+
+// The plan as a form would leave it. Only the options can affect the areas by way of the picture.
+pub data Change { plan: Plan, area_fate: AreaFate = :unaffected }
 
 pub fn Form.new(subject: Subject, plan: Plan) -> Form {
   (heading, entries): (Str, List<Entry>) = match subject {
@@ -103,18 +107,19 @@ fn limit_entry(field: Field, limit: Count?) -> Entry {
   if limit is some(pages) { entry(field, "{pages}") } else { Entry { field } }
 }
 
-// Returns the plan as the form would leave it, or fails with the first mistake.
-pub fn Form.applied_to(self, take plan: Plan) -> Plan {
+// Fails with the first mistake.
+pub fn Form.applied_to(self, take plan: Plan) -> Change {
   // Only an area's own form changes what it marks, unless the picture takes another shape or only
   // one side changes. Then it stays at its pixels.
   claim if succeeds and @subject is not :new_area | :area(_) {
-    if is_rescan(old plan.picture, result.picture) {
-      marks_the_same(old plan.picture, result.picture)
+    if calls_for_scaling(old plan.picture, result.plan.picture) {
+      marks_the_same(old plan.picture, result.plan.picture)
     } else {
-      result.picture.areas == old plan.picture.areas
+      result.plan.picture.areas == old plan.picture.areas
     }
   }
 
+  var area_fate = AreaFate.unaffected
   match @subject {
     :new_story(place) => plan.volumes[place.volume].stories.insert(place.row, @story())
     :story(place) => {
@@ -127,7 +132,7 @@ pub fn Form.applied_to(self, take plan: Plan) -> Plan {
     :area(index) => plan.picture.areas[index] = @area(plan.picture)
     :options => {
       plan.title = @title(:title)
-      plan.picture = @picture(plan.picture)
+      (plan.picture, area_fate) = @picture(plan.picture)
       plan.binding = @binding()
       plan.lettering = @lettering()
       plan.binding = @with_limits(plan.binding)
@@ -135,7 +140,7 @@ pub fn Form.applied_to(self, take plan: Plan) -> Plan {
     }
   }
 
-  plan
+  Change { plan, area_fate }
 }
 
 fn Form.story(self) -> Story { Story { title: @title(:title), pages: @count(:pages) } }
@@ -160,17 +165,18 @@ fn Form.area(self, picture: Picture) -> Area {
   area
 }
 
-fn Form.picture(self, take before: Picture) -> Picture {
+fn Form.picture(self, take before: Picture) -> (Picture, AreaFate) {
   claim if succeeds {
-    if is_rescan(before, result) {
-      marks_the_same(before, result)
+    if calls_for_scaling(before, result.0) {
+      marks_the_same(before, result.0)
     } else {
-      result.areas == before.areas
+      result.0.areas == before.areas
     }
   }
 
   (width, height) = (@count(:picture_width), @count(:picture_height))
-  if before.scales_to(width, height) { return before.scaled(width, height) }
+  fate = AreaFate.of(before, width, height)
+  if fate is :scaled { return (scaling.scaled(before, width, height), fate) }
 
   for area in before.areas {
     if area.left + area.width > width { fail must_be(:picture_width, "enough to hold {area.name}") }
@@ -179,7 +185,7 @@ fn Form.picture(self, take before: Picture) -> Picture {
     }
   }
 
-  Picture { width, height, areas: before.areas }
+  (Picture { width, height, areas: before.areas }, fate)
 }
 
 fn Form.binding(self) -> Binding {

@@ -14,12 +14,14 @@ fn complaint(subject: Subject, field: Field, text: Str) -> Text {
 
 test "the options form carries every option" (from: Plan) {
   bare = Plan { ..from, picture: Picture { ..from.picture, areas: [] } }
-  expect Form.new(:options, bare).applied_to(Plan { ..Plan.new(), volumes: bare.volumes }).to_json()
+  expect Form.new(:options, bare)
+      .applied_to(Plan { ..Plan.new(), volumes: bare.volumes }).plan
+      .to_json()
     == Plan { ..bare, title: unicode.trim(bare.title) }.to_json()
 }
 
 test "an area's form leaves it as it was" {
-  expect Form.new(:area(0), three_volumes()).applied_to(three_volumes()) == three_volumes()
+  expect Form.new(:area(0), three_volumes()).applied_to(three_volumes()).plan == three_volumes()
 }
 
 test "an area has to stay inside the picture" {

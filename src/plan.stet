@@ -65,68 +65,6 @@ pub data Picture is Json { width: Count = 3000, height: Count = 2400, areas: Lis
   where areas.all(area => area.left + area.width <= width and area.top + area.height <= height),
     "a protected area is outside the picture"
 
-// Whether the picture, scaled in proportion to this width or to this height, comes within a pixel
-// of the other side. Each comparison is multiplied out, so that nothing is rounded.
-pub fn Picture.has_shape(self, width: Count, height: Count) -> Bool {
-  difference = (@height * width - @width * height).abs()
-  difference <= @width or difference <= @height
-}
-
-// Whether the areas go with the picture when it's given this size.
-pub fn Picture.scales_to(self, width: Count, height: Count) -> Bool {
-  width != @width and height != @height and @has_shape(width, height)
-}
-
-pub fn Picture.scaled(self, width: Count, height: Count) -> Picture {
-  claim result.width == width and result.height == height and marks_the_same(self, result)
-
-  areas = @areas.map(area => {
-    (left, top) = (area.left * width / @width, area.top * height / @height)
-    right = ((area.left + area.width) * width).ceil_div(@width)
-    bottom = ((area.top + area.height) * height).ceil_div(@height)
-    Area { name: area.name, left, top, width: right - left, height: bottom - top }
-  })
-
-  Picture { width, height, areas }
-}
-
-// Whether both sides have changed, and the old size, scaled in proportion to the new width or
-// height, comes within a pixel of the other new side.
-pub spec fn is_rescan(before: Picture, after: Picture) -> Bool {
-  after.width != before.width
-    and after.height != before.height
-    and (is_within_a_pixel(after.height, before.height * after.width, before.width)
-      or is_within_a_pixel(after.width, before.width * after.height, before.height))
-}
-
-spec fn is_within_a_pixel(side: Int, numerator: Int, denominator: Int) -> Bool {
-  (side - 1) * denominator <= numerator <= (side + 1) * denominator
-}
-
-// Whether every area still covers all that it marked, with less than a pixel extra on each side.
-pub spec fn marks_the_same(before: Picture, after: Picture) -> Bool {
-  after.areas.size == before.areas.size and every i, now in after.areas {
-    was = before.areas[i]
-    now.name == was.name
-      and just_covers(now.left, now.width, after.width, was.left, was.width, before.width)
-      and just_covers(now.top, now.height, after.height, was.top, was.height, before.height)
-  }
-}
-
-// Each run of pixels is given with the side of its own picture, and the fractions are multiplied
-// out.
-spec fn just_covers(
-  start: Int,
-  size: Int,
-  side: Int,
-  old_start: Int,
-  old_size: Int,
-  old_side: Int,
-) -> Bool {
-  start * old_side <= old_start * side < (start + 1) * old_side
-    and (start + size - 1) * old_side < (old_start + old_size) * side <= (start + size) * old_side
-}
-
 pub data Plan {
   title: Title,
   binding: Binding = Binding {},

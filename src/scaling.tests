@@ -1,12 +1,11 @@
-// What becomes of the protected areas when the options change the picture's size.
 import server/scenarios { HostProcess }
 import ./testing/keystrokes { escape, set_option, set_options, set_size }
 import ./testing/program { heading, in_sample, press, proposed, saved_plan, start }
 import ./testing/samples { Sketch, sea_stories }
 import ./testing/screen { Screen }
 
-const scaled = "The protected areas were scaled with the picture."
-const not_scaled = "The protected areas weren't scaled, and need checking."
+const scaled_notice = "The protected areas were scaled with the picture."
+const not_scaled_notice = "The protected areas weren't scaled, and need checking."
 
 fn saved_areas(program: HostProcess) -> List<Text> {
   saved_plan(program).picture.areas.map(area => {
@@ -19,7 +18,7 @@ test "a sharper scan has the same problems and the same answer, and is one step 
   in_sample(() => {
     program = start()
     screen = press(program, set_size(6000, 4400))
-    expect screen.contains("✗ Whale cut at 3|4") and screen.contains(scaled)
+    expect screen.contains("✗ Whale cut at 3|4") and screen.contains(scaled_notice)
     expect heading(screen).ends_with("✗ 1 area cut, 1 title too big")
     areas = saved_areas(program)
     expect areas[0] == "Moon 260, 660, 720, 720" and areas[2] == "Whale 3120, 3120, 1040, 840"
@@ -50,11 +49,11 @@ test "on a smaller picture, each edge is rounded outwards" with scenarios {
 test "the areas only scale if both sides change, and the shape is within a pixel" with scenarios {
   in_sample(() => {
     program = start()
-    expect press(program, set_size(6000, 4401)).contains(scaled)
+    expect press(program, set_size(6000, 4401)).contains(scaled_notice)
     expect saved_areas(program)[0] == "Moon 260, 660, 720, 721"
 
     for (width, height) in [(6000, 4402), (3000, 2199)] {
-      expect press(program, "u" + set_size(width, height)).contains(not_scaled)
+      expect press(program, "u" + set_size(width, height)).contains(not_scaled_notice)
       expect saved_areas(program)[0] == "Moon 130, 330, 360, 360"
     }
 
@@ -114,7 +113,7 @@ test "a new size and a new fold margin, in one visit to the options, are one cha
       (:picture_height, "4400"),
       (:fold_margin, "3"),
     ]))
-    expect screen.contains(scaled) and screen.contains("✗ Ship 2.8 mm from fold")
+    expect screen.contains(scaled_notice) and screen.contains("✗ Ship 2.8 mm from fold")
 
     undone = press(program, "u")
     expect undone.contains("✓ Ship") and not undone.contains("unsaved")

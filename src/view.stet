@@ -10,6 +10,7 @@ import ./lanes
 import ./layout { Layout }
 import ./preview
 import ./proposal { Proposal }
+import ./scaling
 import ./wording
 
 table Direction | arrow: Key | letter: Char | capital: Char | lanes: Int | rows: Int {
@@ -314,7 +315,7 @@ fn break_at_commas(list: Str, columns: Size) -> List<Text> {
 // Returns whether there is one.
 fn shape_warning(app: App) -> Bool {
   picture = app.plan.picture
-  if app.artwork is some(found) and not picture.has_shape(found.width, found.height) {
+  if app.artwork is some(found) and not scaling.has_shape(picture, found.width, found.height) {
     sizes =
       "picture.ppm is {found.width}×{found.height}, options say {picture.width}×{picture.height}"
     ui.text("The shapes differ: {sizes}.", style: warning)
