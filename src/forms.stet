@@ -4,7 +4,7 @@ import ./plan {
   Area, Binding, Count, Lettering, Mm, Offset, Picture, Place, Plan, SectionSize, Story, Title,
   Volume,
 }
-import ./scaling { AreaFate, calls_for_scaling, marks_the_same }
+import ./scaling { AreaFate, areas_follow_the_size }
 import ./wording
 
 pub type Subject =
@@ -46,7 +46,7 @@ pub data Entry { field: Field, text: Text = "" }
 pub data Form { subject: Subject, heading: Text, entries: List<Entry>, mistake: Mistake? = none }
 pub data Mistake { field: Field, message: Text }
 
-// The plan as a form would leave it. Only the options can affect the areas by way of the picture.
+// The plan as a form would leave it, and what the picture's size, if that's new, did to the areas.
 pub data Change { plan: Plan, area_fate: AreaFate = :unaffected }
 
 pub fn Form.new(subject: Subject, plan: Plan) -> Form {
@@ -112,14 +112,9 @@ pub fn Form.applied_to(self, take plan: Plan) -> Change {
   // Only an area's own form changes what it marks, unless the picture takes another shape or only
   // one side changes. Then it stays at its pixels.
   claim if succeeds and @subject is not :new_area | :area(_) {
-    if calls_for_scaling(old plan.picture, result.plan.picture) {
-      marks_the_same(old plan.picture, result.plan.picture)
-    } else {
-      result.plan.picture.areas == old plan.picture.areas
-    }
+    areas_follow_the_size(old plan.picture, result.plan.picture)
   }
 
-  var area_fate = AreaFate.unaffected
   match @subject {
     :new_story(place) => plan.volumes[place.volume].stories.insert(place.row, @story())
     :story(place) => {
@@ -130,17 +125,43 @@ pub fn Form.applied_to(self, take plan: Plan) -> Change {
     :volume(index) => plan.volumes[index].title = @title(:title)
     :new_area => plan.picture.areas.push(@area(plan.picture))
     :area(index) => plan.picture.areas[index] = @area(plan.picture)
-    :options => {
-      plan.title = @title(:title)
-      (plan.picture, area_fate) = @picture(plan.picture)
-      plan.binding = @binding()
-      plan.lettering = @lettering()
-      plan.binding = @with_limits(plan.binding)
-      plan.fold_margin_mm = @length(:fold_margin)
-    }
+    :options => return @options_applied_to(plan)
   }
 
-  Change { plan, area_fate }
+  Change { plan }
+}
+
+// The fields are read from the top of the form down, so that the first mistake is the one that's
+// reported. That puts the lettering between the binding's measurements and its page limits.
+fn Form.options_applied_to(self, take plan: Plan) -> Change {
+  claim if succeeds { areas_follow_the_size(old plan.picture, result.plan.picture) }
+
+  title = @title(:title)
+  (picture, area_fate) = @picture(plan.picture)
+  section_pages = @section_size(:section_pages)
+  front_pages = @offset(:front_pages)
+  entries_per_contents_page = @count(:entries)
+  leaf_mm = @millimetres(:leaf, 0.001, 10)
+  covers_mm = @length(:covers)
+  gap_mm = @length(:gap)
+  spine_height_mm = @extent(:spine_height)
+  lettering = @lettering()
+  (fewest_pages, most_pages) = @page_limits()
+  fold_margin_mm = @length(:fold_margin)
+
+  binding = Binding {
+    section_pages,
+    front_pages,
+    entries_per_contents_page,
+    leaf_mm,
+    covers_mm,
+    gap_mm,
+    spine_height_mm,
+    fewest_pages,
+    most_pages,
+  }
+
+  Change { plan: Plan { ..plan, title, binding, lettering, picture, fold_margin_mm }, area_fate }
 }
 
 fn Form.story(self) -> Story { Story { title: @title(:title), pages: @count(:pages) } }
@@ -166,13 +187,7 @@ fn Form.area(self, picture: Picture) -> Area {
 }
 
 fn Form.picture(self, take before: Picture) -> (Picture, AreaFate) {
-  claim if succeeds {
-    if calls_for_scaling(before, result.0) {
-      marks_the_same(before, result.0)
-    } else {
-      result.0.areas == before.areas
-    }
-  }
+  claim if succeeds { areas_follow_the_size(before, result.0) }
 
   (width, height) = (@count(:picture_width), @count(:picture_height))
   fate = AreaFate.of(before, width, height)
@@ -188,18 +203,6 @@ fn Form.picture(self, take before: Picture) -> (Picture, AreaFate) {
   (Picture { width, height, areas: before.areas }, fate)
 }
 
-fn Form.binding(self) -> Binding {
-  Binding {
-    section_pages: SectionSize.of(@count(:section_pages)) else fail must_be(:section_pages, "even"),
-    front_pages: @offset(:front_pages),
-    entries_per_contents_page: @count(:entries),
-    leaf_mm: @millimetres(:leaf, 0.001, 10),
-    covers_mm: @length(:covers),
-    gap_mm: @length(:gap),
-    spine_height_mm: @extent(:spine_height),
-  }
-}
-
 fn Form.lettering(self) -> Lettering {
   Lettering {
     line_height_mm: @extent(:line_height),
@@ -209,13 +212,13 @@ fn Form.lettering(self) -> Lettering {
   }
 }
 
-fn Form.with_limits(self, binding: Binding) -> Binding {
+fn Form.page_limits(self) -> (Count?, Count?) {
   (fewest_pages, most_pages) = (@limit(:fewest_pages), @limit(:most_pages))
   if not plan.are_in_order(fewest_pages, most_pages) {
     fail must_be(:fewest_pages, "no more than the most")
   }
 
-  Binding { ..binding, fewest_pages, most_pages }
+  (fewest_pages, most_pages)
 }
 
 fn Form.typed(self, field: Field) -> Str {
@@ -235,6 +238,10 @@ fn Form.count(self, field: Field) -> Count { @whole_number(field, 1, 1_000_000) 
 fn Form.offset(self, field: Field) -> Offset { @whole_number(field, 0, 1_000_000) }
 fn Form.length(self, field: Field) -> plan.Length { @millimetres(field, 0, 10_000) }
 fn Form.extent(self, field: Field) -> plan.Extent { @millimetres(field, 0.001, 10_000) }
+
+fn Form.section_size(self, field: Field) -> SectionSize {
+  SectionSize.of(@count(field)) else fail must_be(field, "even")
+}
 
 fn Form.limit(self, field: Field) -> Count? {
   if @typed(field).is_empty() { none } else { @count(field) }

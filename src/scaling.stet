@@ -38,9 +38,18 @@ pub fn scaled(picture: Picture, width: Count, height: Count) -> Picture {
   Picture { width, height, areas }
 }
 
+// The rule that the options keep. It's written apart from the code above, which it checks.
+pub spec fn areas_follow_the_size(before: Picture, after: Picture) -> Bool {
+  if calls_for_scaling(before, after) {
+    marks_the_same(before, after)
+  } else {
+    after.areas == before.areas
+  }
+}
+
 // Whether both sides have changed, and the old size, scaled in proportion to the new width or
 // height, comes within a pixel of the other new side.
-pub spec fn calls_for_scaling(before: Picture, after: Picture) -> Bool {
+spec fn calls_for_scaling(before: Picture, after: Picture) -> Bool {
   after.width != before.width
     and after.height != before.height
     and (is_within_a_pixel(after.height, before.height * after.width, before.width)
@@ -52,7 +61,7 @@ spec fn is_within_a_pixel(side: Int, numerator: Int, denominator: Int) -> Bool {
 }
 
 // Whether every area still covers all that it marked, with less than a pixel extra on each side.
-pub spec fn marks_the_same(before: Picture, after: Picture) -> Bool {
+spec fn marks_the_same(before: Picture, after: Picture) -> Bool {
   after.areas.size == before.areas.size and every i, now in after.areas {
     was = before.areas[i]
     now.name == was.name
