@@ -1,5 +1,5 @@
 // Plans for tests: small ones to work out by hand, generated ones, and large ones to search.
-import ../plan { Area, Binding, Picture, Plan, Story, Volume }
+import ../plan { Area, Binding, Picture, Place, Plan, Story, Volume }
 import ./sample_set { sample_plan }
 
 // Its books have 96, 208 and 96 pages, and are 10, 15.6 and 10 mm thick. With two gaps that's 40
@@ -139,5 +139,12 @@ pub fn one_heap() -> Plan {
   stories = plan.volumes.flat_map(volume => volume.stories)
   for edit volume in plan.volumes { volume.stories.clear() }
   plan.volumes[0].stories = stories
+  plan
+}
+
+// three_volumes(), with Ash at the top of this volume.
+pub fn with_first_story_in(volume: Size) -> Plan {
+  var plan = three_volumes()
+  plan.move_story(Place {}, Place { volume })
   plan
 }
