@@ -1,10 +1,9 @@
 // Draws the list of protected areas, with what's wrong with each.
 import extra/tui { Frame, Style }
 import ./app { App }
-import ./lanes
 import ./layout { Layout }
-import ./wording
 import ./scrolling
+import ./wording
 
 pub fn draw(edit frame: Frame, app: App, layout: Layout) {
   has_focus = app.focus is :areas

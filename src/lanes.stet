@@ -2,8 +2,8 @@
 import extra/tui { Frame, Style }
 import ./app { App }
 import ./layout { Layout }
-import ./wording
 import ./scrolling
+import ./wording
 
 const min_lane_columns = 19
 const plain = Style {}
