@@ -1,4 +1,3 @@
-// Enter and Esc only answer a proposal once the designer has had time to see it.
 import ./files
 import ./layout { Layout }
 import ./main

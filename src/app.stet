@@ -1,4 +1,5 @@
 // The state of the interface, and what the designer can do to it.
+import ./answer_delay { AnswerDelay }
 import ./artwork { Artwork }
 import ./forms { Form, Subject }
 import ./layout { Layout }
@@ -25,7 +26,7 @@ pub type Dialog =
   | confirm_overwrite
   | form(Form)
   | searching(Frozen<Search>, deadline: Duration)
-  | proposal(Frozen<Proposal>, is_best: Bool, idle_at_opening: Duration)
+  | proposal(Frozen<Proposal>, is_best: Bool, AnswerDelay)
 
 pub type Notice = done(Text) | warning(Text) | failed(Text)
 
@@ -231,28 +232,27 @@ pub fn App.start_search(edit self, now: Duration) {
   }
 }
 
-// `idle` is how long the program has spent waiting for keys.
-pub fn App.continue_search(edit self, now: Duration, idle: Duration) {
+pub fn App.continue_search(edit self, now: Duration) {
   some(:searching(earlier, deadline)) = @dialog else return
-  if now >= deadline { return @stop_search(idle) }
+  if now >= deadline { return @stop_search() }
 
   var search = copy earlier.value
   search.advance(work_per_turn)
   is_finished = search.is_finished()
   @dialog = :searching(Frozen.of(search), deadline)
-  if is_finished { @stop_search(idle) }
+  if is_finished { @stop_search() }
 }
 
 // Shows what the search has found.
-pub fn App.stop_search(edit self, idle: Duration) {
+pub fn App.stop_search(edit self) {
   claim @plan == old @plan and @past == old @past and @saved == old @saved
 
   some(:searching(search, _)) = @dialog else return
   outcome = search.value.outcome()
   @dialog = none
   match take outcome {
-    :best(proposal) => @dialog = :proposal(Frozen.of(proposal), true, idle)
-    :best_so_far(proposal) => @dialog = :proposal(Frozen.of(proposal), false, idle)
+    :best(proposal) => @dialog = :proposal(Frozen.of(proposal), true, AnswerDelay.start())
+    :best_so_far(proposal) => @dialog = :proposal(Frozen.of(proposal), false, AnswerDelay.start())
     :none_exists => @notice = :failed("Looked for an arrangement with no problems: none exists.")
     :none_so_far => {
       @notice = :warning("Looked for an arrangement with no problems: none found in time.")

@@ -21,9 +21,9 @@ pub fn write_backlog() {
 }
 
 // Only waits for the terminal where a signal can interrupt it, and keeps the rest in the backlog.
-pub data Output {}
+pub data InterruptibleOutput {}
 
-pub Output is Stdout {
+pub InterruptibleOutput is Stdout {
   fn write(self, data: [u8]) { Unsent.add(data) }
 
   fn flush(self) -> Stdout.flush { :done }
@@ -41,10 +41,10 @@ pub Output is Stdout {
   }
 }
 
-// At Ctrl-Z the shell's screen has to be back before the program stops.
-pub data Modes {}
+// Writes the backlog at Ctrl-Z, since the shell's screen has to be back before the program stops.
+pub data FlushBeforeSuspend {}
 
-pub Modes is Terminal {
+pub FlushBeforeSuspend is Terminal {
   forward is_terminal, size, set_exit_sequence, redirect_output, restore_output
 
   fn set_input_mode(self, mode: InputMode) -> Terminal.set_input_mode {
@@ -53,29 +53,13 @@ pub Modes is Terminal {
   }
 }
 
-// How long the interface has waited for keys, in all. It only does that once the terminal has taken
-// the last frame and no key is left to read, so keys that were typed ahead add nothing.
-pub data IdleClock { waited: Duration = 0s }
+// Stopping at Ctrl-Z can't be interrupted, so this first makes sure that the terminal is taking
+// output, by a wait that can be.
+pub data InterruptibleSuspend {}
 
-pub shared port Idle = IdleClock { add, time }
+pub InterruptibleSuspend is ScreenIo {
+  forward size, palette, is_full_screen, hold, release, draw, write, read, wait_for_resize
 
-fn IdleClock.add(edit self, wait: Duration) { @waited += wait }
-
-pub fn IdleClock.time(self) -> Duration { @waited }
-
-pub data Display {}
-
-pub Display is ScreenIo {
-  forward size, palette, is_full_screen, hold, release, draw, write, wait_for_resize
-
-  fn read(self, max_bytes: Size) -> ScreenIo.read {
-    started = Clock.monotonic()
-    answer = ScreenIo.read(max_bytes)
-    Idle.add(Clock.monotonic() - started)
-    answer
-  }
-
-  // Stopping can't be interrupted, so it first waits for the terminal to take some output.
   fn suspend(self) -> ScreenIo.suspend {
     _ = Stdout.write_unbuffered("", 0)
     if tasks.is_canceled() { :canceled } else { ScreenIo.suspend() }

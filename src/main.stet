@@ -9,8 +9,9 @@ import system { Stdout }
 import terminal
 import unix { Terminal }
 import extra/term_ui as ui
+import ./answer_delay { Idle, IdleClock, TimedReads }
 import ./app { App }
-import ./display { Backlog, Display, Idle, IdleClock, Modes, Output, Unsent }
+import ./display { Backlog, Unsent }
 import ./files
 import ./rescue
 import ./view
@@ -31,14 +32,13 @@ const time_to_stop = 5s
 fn run_on_screen(edit app: App, folder: Path) -> ui.Ending {
   var rescued: rescue.Outcome? = none
   (ending, received) = terminal.full_screen(time_to_stop, screen => with Unsent = Backlog {} {
-    how = with Idle = IdleClock {},
-        Terminal = Modes {},
-        Stdout = Output {},
+    // These wrappers keep a frozen terminal from holding up a signal. A wrapper passes its calls on
+    // to the provider before it, which is why ScreenIo gets the real screen and then one more.
+    how = with Terminal = display.FlushBeforeSuspend {},
+        Stdout = display.InterruptibleOutput {},
         ScreenIo = screen.io(),
-        ScreenIo = Display {} {
-      ui.run(edit app, (edit draft, edit provider) => with ui.View = edit provider {
-        view.show(edit draft, folder, Idle.time())
-      })
+        ScreenIo = display.InterruptibleSuspend {} {
+      run_view(edit app, folder)
     }
 
     // This comes first, since a terminal that isn't taking output can't be put back.
@@ -51,6 +51,15 @@ fn run_on_screen(edit app: App, folder: Path) -> ui.Ending {
   if received is some(signal) { Signals.exit_with_signal(signal) }
   if rescued is some(outcome) { outcome.announce(app.plan) }
   ending
+}
+
+// Handles keys until the designer quits or is interrupted, and keeps the idle clock meanwhile.
+fn run_view(edit app: App, folder: Path) -> ui.Ending {
+  with Idle = IdleClock {}, ScreenIo = TimedReads {} {
+    ui.run(edit app, (edit draft, edit provider) => with ui.View = edit provider {
+      view.show(edit draft, folder)
+    })
+  }
 }
 
 fn main() -> u8 {

@@ -2,6 +2,7 @@
 import io
 import extra/term_ui as ui
 import extra/tui { Key, Run, Style }
+import ./answer_delay { AnswerDelay }
 import ./app { App, Focus }
 import ./area_list
 import ./files
@@ -28,9 +29,6 @@ table key_hint(focus: Focus) -> Str {
 
 const warning = Style { color: :yellow }
 
-// How long a proposal is on the screen, with no key waiting, before Enter and Esc answer it.
-const time_to_see = 200ms
-
 const help = """
   ← ↑ ↓ →  h j k l       select a story
   Shift+arrow  H J K L   move it to another volume, or up or down
@@ -50,13 +48,12 @@ const help = """
   Spare pages are the blank ones that fill a book's last section.
   """
 
-// This runs several times for each key, so the state may only change inside a handler. `idle` is
-// how long the program has spent waiting for keys with its screen up to date.
-pub fn show(edit app: App, folder: Path, idle: Duration) {
-  ui.with_size((columns, rows) => show_at_size(edit app, folder, idle, columns, rows))
+// This runs several times for each key, so the state may only change inside a handler.
+pub fn show(edit app: App, folder: Path) {
+  ui.with_size((columns, rows) => show_at_size(edit app, folder, columns, rows))
 }
 
-fn show_at_size(edit app: App, folder: Path, idle: Duration, columns: Size, rows: Size) {
+fn show_at_size(edit app: App, folder: Path, columns: Size, rows: Size) {
   ui.intercept_keys(_ => {
     app.notice = none
     false
@@ -112,10 +109,9 @@ fn show_at_size(edit app: App, folder: Path, idle: Duration, columns: Size, rows
     some(:confirm_quit) => quit_dialog(edit app, folder)
     some(:confirm_overwrite) => overwrite_dialog(edit app, folder)
     some(:form(form)) => form_dialog(edit app, form, form_room)
-    some(:searching(_, _)) => search_dialog(edit app, idle)
-    some(:proposal(proposal, is_best, idle_at_opening)) => {
-      is_seen = idle - idle_at_opening >= time_to_see
-      proposal_dialog(edit app, copy proposal, is_best, is_seen, room)
+    some(:searching(_, _)) => search_dialog(edit app)
+    some(:proposal(proposal, is_best, delay)) => {
+      proposal_dialog(edit app, copy proposal, is_best, delay, room)
     }
     none => {}
   }
@@ -193,12 +189,12 @@ fn form_dialog(edit app: App, take form: Form, rows: Size) {
 
 // The search takes its turns between events, so Ctrl-C and signals are handled as at any other
 // time.
-fn search_dialog(edit app: App, idle: Duration) {
+fn search_dialog(edit app: App) {
   ui.dialog("search", "Searching", width: :fixed(60), () => {
     ui.label("Looking for an arrangement…")
     ui.label("Esc stop", style: Style { dim: true })
-    if ui.every("turn", 5ms) { app.continue_search(ui.elapsed(), idle) }
-    if ui.is_pressed(:escape) { app.stop_search(idle) }
+    if ui.every("turn", 5ms) { app.continue_search(ui.elapsed()) }
+    if ui.is_pressed(:escape) { app.stop_search() }
   })
 }
 
@@ -207,7 +203,7 @@ fn proposal_dialog(
   edit app: App,
   proposal: Frozen<Proposal>,
   is_best: Bool,
-  is_seen: Bool,
+  delay: AnswerDelay,
   rows: Size,
 ) {
   moves = proposal.moves
@@ -227,8 +223,8 @@ fn proposal_dialog(
     })
 
     ui.label("Enter apply  ↑↓ scroll  Esc cancel", style: Style { dim: true })
-    if ui.is_pressed(:enter) and is_seen { app.apply(proposal) }
-    if ui.is_pressed(:escape) and is_seen { app.dialog = none }
+    if ui.is_pressed(:enter) and delay.is_over() { app.apply(proposal) }
+    if ui.is_pressed(:escape) and delay.is_over() { app.dialog = none }
   })
 }
 

@@ -2,6 +2,7 @@
 // that may save says `with machine`.
 import extra/term_ui as ui
 import extra/tui
+import ../answer_delay { Idle, IdleClock }
 import ../app { App }
 import ../artwork { Artwork }
 import ../plan { Plan }
@@ -16,9 +17,11 @@ pub fn Screen.new(plan: Plan, size: (Int, Int) = (80, 24)) -> Screen {
 
 pub fn Screen.press(edit self, keys: Str) -> tui.Frame {
   @session.send_keys(keys, uses_alt: false)
-  @session.render((edit provider) => with ui.View = edit provider {
-    view.show(edit @app, "set", @idle)
-  })
+  @session.render(
+    (edit provider) => with ui.View = edit provider, Idle = IdleClock { waited: @idle } {
+      view.show(edit @app, "set")
+    }
+  )
 }
 
 // Lets a search take so many turns.
