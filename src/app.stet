@@ -1,6 +1,8 @@
 // The state of the interface, and what the designer can do to it.
+import io
 import ./answer_delay { AnswerDelay }
 import ./artwork { Artwork }
+import ./files
 import ./forms { Form, Subject }
 import ./layout { Layout }
 import ./plan { Place, Plan, Story }
@@ -317,4 +319,35 @@ pub fn App.redo(edit self) {
   version = @future.pop() else return
   @past.push(@version())
   @restore(version)
+}
+
+// Saves the plan and its reports. Returns whether everything was saved. If it wasn't, the screen
+// says why.
+pub fn App.save(edit self, folder: Path, replacing: files.Replacing) -> Bool {
+  // A save that fails marks the reports, and only one that finishes clears the mark.
+  claim result == (files.save returned _)
+  claim @has_stale_reports
+    == ((files.save failed io.Error) or (old @has_stale_reports and not result))
+
+  @dialog = none
+  plan = @plan
+  @is_saved_in_doubt = true
+  files.save(folder, plan, replacing, () => {
+    @saved = plan
+    @is_saved_in_doubt = false
+  }) catch e {
+    match e {
+      files.ChangedElsewhere(_) => @dialog = :confirm_overwrite
+      io.Error(problem) => {
+        @has_stale_reports = true
+        @notice = :failed("The save didn't finish: {problem}")
+      }
+    }
+
+    return false
+  }
+
+  @has_stale_reports = false
+  @notice = :done("Saved plan.json, contents.txt and slices.csv.")
+  true
 }

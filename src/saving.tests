@@ -111,3 +111,16 @@ test "if a report can't be saved, the screen says so, and the plan stays saved" 
   expect text.contains("The save didn't finish") and not screen.session.has_quit()
   expect files.read_plan("set") == screen.app.plan.value and not text.contains("unsaved")
 }
+
+test "whatever fails in a save, the plan counts as unsaved unless plan.json has it" {
+  io.make_folders("set")
+  io.save("set/plan.json", three_volumes().to_json())
+  var app = App.new(three_volumes())
+  app.move_story(1, 0)
+  _ = simulate(() => app.save("set", :known(app.saved)))
+
+  found = files.read_plan("set")
+  expect app.has_unsaved_changes() or found == app.plan.value
+  app.undo()
+  expect app.has_unsaved_changes() or found == app.plan.value
+}

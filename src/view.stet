@@ -1,12 +1,11 @@
-// What the screen shows, and what each key does.
-import io
+// What the screen shows.
 import extra/term_ui as ui
-import extra/tui { Key, Run, Style }
+import extra/tui { Run, Style }
 import ./answer_delay { AnswerDelay }
-import ./app { App, Focus }
+import ./app { App }
 import ./area_list
-import ./files
 import ./forms { Form }
+import ./keys
 import ./lanes
 import ./layout { Layout }
 import ./preview
@@ -14,39 +13,7 @@ import ./proposal { Proposal }
 import ./scaling
 import ./wording
 
-table Direction | arrow: Key | letter: Char | capital: Char | lanes: Int | rows: Int {
-  left          | :left      | 'h'          | 'H'           | -1         | 0
-  right         | :right     | 'l'          | 'L'           | 1          | 0
-  up            | :up        | 'k'          | 'K'           | 0          | -1
-  down          | :down      | 'j'          | 'J'           | 0          | 1
-}
-
-// Wider gaps wouldn't leave room for them all in 80 columns.
-table key_hint(focus: Focus) -> Str {
-  :stories => "Shift+←↑↓→ move·a add·e edit·p pin·f find·Tab areas·v shelf·s save·? help·q quit"
-  :areas   => "↑↓ select·a add·e edit·x remove·f find·Tab stories·s save·? help·q quit"
-}
-
 const warning = Style { color: :yellow }
-
-const help = """
-  ← ↑ ↓ →  h j k l       select a story
-  Shift+arrow  H J K L   move it to another volume, or up or down
-  p                      pin it to its volume (◆), or unpin it
-  f                      find moves that leave no problems
-  Tab                    go to the protected areas, and back
-  a  e  x                add, edit or remove a story or an area
-  n  t  X                add, retitle or remove a volume
-  o                      options: picture, paper, lettering, limits
-  v                      fill the screen with the shelf, and back
-  u  r                   undo, redo
-  s                      save the plan, contents and measurements
-  q                      quit
-
-  On the shelf, protected areas are outlined, and ✗ marks a cut.
-  The mark below a spine says whether its title fits.
-  Spare pages are the blank ones that fill a book's last section.
-  """
 
 // This runs several times for each key, so the state may only change inside a handler.
 pub fn show(edit app: App, folder: Path) {
@@ -54,11 +21,7 @@ pub fn show(edit app: App, folder: Path) {
 }
 
 fn show_at_size(edit app: App, folder: Path, columns: Size, rows: Size) {
-  ui.intercept_keys(_ => {
-    app.notice = none
-    false
-  })
-
+  keys.clear_notice(edit app)
   layout = Layout.of(app.plan)
   heading_rows = heading(app, layout, columns)
   if app.is_shelf_large {
@@ -80,25 +43,9 @@ fn show_at_size(edit app: App, folder: Path, columns: Size, rows: Size) {
     none => ui.label(selection_details(app, layout))
   }
 
-  ui.label(key_hint(app.focus), style: Style { dim: true })
+  ui.label(keys.hint(app.focus), style: Style { dim: true })
 
-  match app.focus {
-    :stories => lane_keys(edit app)
-    :areas => area_keys(edit app)
-  }
-
-  if ui.is_pressed(:tab) { app.switch_focus() }
-  if ui.is_pressed(:char('v')) { app.is_shelf_large = not app.is_shelf_large }
-  if ui.is_pressed(:char('o')) { app.open_form(:options) }
-  if ui.is_pressed(:char('f')) { app.start_search(ui.elapsed()) }
-  if ui.is_pressed(:char('?')) { app.dialog = :help }
-  if ui.is_pressed(:char('u')) { app.undo() }
-  if ui.is_pressed(:char('r')) { app.redo() }
-  if ui.is_pressed(:char('s')) { _ = save(edit app, folder, :known(app.saved)) }
-  if ui.is_pressed(:char('q')) {
-    needs_saving = app.has_unsaved_changes() or app.has_stale_reports
-    if needs_saving { app.dialog = :confirm_quit } else { ui.quit() }
-  }
+  keys.handle(edit app, folder)
 
   // At 80 by 24, the options only all show if the form can have the row that's kept for the
   // warning.
@@ -121,36 +68,6 @@ fn show_at_size(edit app: App, folder: Path, columns: Size, rows: Size) {
 // below it. On a screen of under 24 rows, the dialog comes first.
 fn dialog_rows(screen_rows: Size, above: Size, below: Size) -> Size {
   max(screen_rows - max(2 * above, 2 * below - 1), 18)
-}
-
-// Returns whether everything was saved. If it wasn't, the screen says why.
-fn save(edit app: App, folder: Path, replacing: files.Replacing) -> Bool {
-  // A save that fails marks the reports, and only one that finishes clears the mark.
-  claim result == (files.save returned _)
-  claim app.has_stale_reports
-    == ((files.save failed io.Error) or (old app.has_stale_reports and not result))
-
-  app.dialog = none
-  plan = app.plan
-  app.is_saved_in_doubt = true
-  files.save(folder, plan, replacing, () => {
-    app.saved = plan
-    app.is_saved_in_doubt = false
-  }) catch e {
-    match e {
-      files.ChangedElsewhere(_) => app.dialog = :confirm_overwrite
-      io.Error(problem) => {
-        app.has_stale_reports = true
-        app.notice = :failed("The save didn't finish: {problem}")
-      }
-    }
-
-    return false
-  }
-
-  app.has_stale_reports = false
-  app.notice = :done("Saved plan.json, contents.txt and slices.csv.")
-  true
 }
 
 fn form_dialog(edit app: App, take form: Form, rows: Size) {
@@ -230,7 +147,7 @@ fn proposal_dialog(
 
 fn help_dialog(edit app: App) {
   ui.dialog("help", "Keys (Esc closes this)", width: :fixed(70), () => {
-    for line in help.lines() { ui.label(line) }
+    for line in keys.help.lines() { ui.label(line) }
     if ui.is_pressed(:escape) or ui.is_pressed(:char('?')) or ui.is_pressed(:char('q')) {
       app.dialog = none
     }
@@ -239,8 +156,7 @@ fn help_dialog(edit app: App) {
 
 fn quit_dialog(edit app: App, folder: Path) {
   ui.dialog("quit", "Save your changes?", width: :fixed(60), () => {
-    if ui.is_pressed(:char('s'), help: "save and quit")
-        and save(edit app, folder, :known(app.saved)) {
+    if ui.is_pressed(:char('s'), help: "save and quit") and app.save(folder, :known(app.saved)) {
       ui.quit()
     }
 
@@ -255,7 +171,7 @@ fn overwrite_dialog(edit app: App, folder: Path) {
   ui.dialog("overwrite", "plan.json has been changed by someone else", width: :fixed(66), () => {
     ui.text("To open the changed plan, quit without saving and start again.")
     if ui.is_pressed(:char('o'), mods: :ctrl, help: "overwrite their changes") {
-      _ = save(edit app, folder, :anything)
+      _ = app.save(folder, :anything)
     }
 
     if ui.is_pressed(:escape, help: "go back") { app.dialog = none }
@@ -335,38 +251,4 @@ fn selection_details(app: App, layout: Layout) -> Text {
   range = layout.books[volume].pages.stories[row]
   pin = if story.is_pinned { ", pinned" } else { "" }
   "{story.title}: volume {volume + 1}, pages {range.first}–{range.last}{pin}"
-}
-
-fn lane_keys(edit app: App) {
-  for direction in Direction.all {
-    if ui.is_pressed(direction.arrow) or ui.is_pressed(:char(direction.letter)) {
-      app.select(app.cursor.volume + direction.lanes, app.cursor.row + direction.rows)
-    }
-
-    if ui.is_pressed(direction.arrow, mods: :shift) or ui.is_pressed(:char(direction.capital)) {
-      app.move_story(direction.lanes, direction.rows)
-    }
-  }
-
-  if ui.is_pressed(:home) { app.select(app.cursor.volume, 0) }
-  if ui.is_pressed(:end) { app.select(app.cursor.volume, Int.max_value()) }
-  if ui.is_pressed(:char('a')) { app.add_story() }
-  if ui.is_pressed(:char('e')) or ui.is_pressed(:enter) { app.edit_story() }
-  if ui.is_pressed(:char('x')) or ui.is_pressed(:delete) { app.remove_story() }
-  if ui.is_pressed(:char('p')) { app.toggle_pin() }
-  if ui.is_pressed(:char('n')) { app.open_form(:new_volume(app.cursor.volume + 1)) }
-  if ui.is_pressed(:char('t')) { app.open_form(:volume(app.cursor.volume)) }
-  if ui.is_pressed(:char('X')) { app.remove_volume() }
-}
-
-fn area_keys(edit app: App) {
-  for direction in Direction.all {
-    if ui.is_pressed(direction.arrow) or ui.is_pressed(:char(direction.letter)) {
-      app.select_area(app.area + direction.rows)
-    }
-  }
-
-  if ui.is_pressed(:char('a')) { app.open_form(:new_area) }
-  if ui.is_pressed(:char('e')) or ui.is_pressed(:enter) { app.edit_area() }
-  if ui.is_pressed(:char('x')) or ui.is_pressed(:delete) { app.remove_area() }
 }

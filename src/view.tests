@@ -1,4 +1,5 @@
 // The main screen as a whole.
+import io
 import server/scenarios { write_file }
 import ./plan { Area, Plan, Story, Volume }
 import ./testing/keystrokes { ctrl_u, escape, set_height, set_option, tabs_between }
@@ -195,19 +196,6 @@ test "the last line but one says where the selection is" {
   expect after_typing("lH\t").text().contains("Moon: 1300–2300 px, cut at 1|2")
 }
 
-test "whatever fails in a save, the plan counts as unsaved unless plan.json has it" with machine {
-  io.make_folders("set")
-  io.save("set/plan.json", three_volumes().to_json())
-  var app = App.new(three_volumes())
-  app.move_story(1, 0)
-  _ = simulate(() => save(edit app, "set", :known(app.saved)))
-
-  found = files.read_plan("set")
-  expect app.has_unsaved_changes() or found == app.plan.value
-  app.undo()
-  expect app.has_unsaved_changes() or found == app.plan.value
-}
-
 test "a form with a mistake stays open at that field" {
   expect after_typing("aFir\r").text().contains("Pages must be a whole number")
   expect after_typing("a \t3\r").text().contains("Title must be one line")
@@ -253,17 +241,6 @@ test "all the options show at 80 by 24, and the last scrolls into view if warnin
   scrolled = screen.press(tabs_between(:title, :fold_margin)).text()
   expect scrolled.contains("│ Fold margin (mm)  ")
   expect scrolled.contains("The shapes differ: picture.ppm is 150×110, options say 4000×10000.")
-}
-
-test "? lists the keys" {
-  expect after_typing("?").text().contains("undo, redo")
-  expect after_typing("?").text().contains(each("or unpin it", "find moves that leave no problems"))
-  expect not after_typing("?" + each(escape, "?", "q")).text().contains("undo, redo")
-}
-
-test "the key hints name the keys for pinning and finding" {
-  expect row_of(after_typing(""), -1).contains("p pin·f find")
-  expect row_of(after_typing("\t"), -1).contains("f find")
 }
 
 test "every warning can be read in full, all at once" with scenarios {
