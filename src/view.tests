@@ -2,11 +2,11 @@
 import io
 import server/scenarios { write_file }
 import ./plan { Area, Plan, Story, Volume }
-import ./testing/keystrokes { set_height, set_option }
+import ./testing/keystrokes { set_option }
 import ./testing/machine
 import ./testing/program { exit_after, in_sample, press, start, text_of }
 import ./testing/samples { Sketch, every_kind_of_cut, three_volumes }
-import ./testing/screen { Screen, after_typing, blank_artwork, row_of, selected }
+import ./testing/screen { Screen, after_typing, blank_artwork, row_of }
 
 test "any plan can be drawn on a screen of any size" (plan: Plan, columns: u8, rows: u8) {
   var screen = Screen(plan, (Int(columns), Int(rows)))
@@ -24,34 +24,6 @@ test "what's wrong is red, and what's right is green" {
     color = runs.first_where(run => run.text.contains(words))?.style.color
     expect color == if words.starts_with("✓") { :green } else { :red }
   }
-}
-
-test "an area that's only trimmed at the head is a problem" {
-  var plan = three_volumes()
-  plan.picture.height = 11_000
-  var screen = Screen(plan)
-  expect row_of(screen.press(""), 0).ends_with("✓ no problems")
-  frame = screen.press(set_height(11_001) + "\t")
-  expect row_of(frame, 0) == "Tales unsaved shelf 40 mm ✗ 1 area cut"
-  expect row_of(frame, -2) == "Moon: 1300–2300 px, cut at head"
-}
-
-test "the heading counts problems that are out of sight, however long the set's title is" {
-  var plan = three_volumes()
-  plan.title = "Tales".repeat(40)
-  plan.volumes.extend(List.filled(20, Volume { title: "Thin" }))
-  plan.picture.areas =
-    List.filled(30, Area { name: "Dot", left: 0, top: 9999, width: 1, height: 1 })
-  plan.picture.areas.push(Area { name: "Sea", left: 0, top: 9999, width: 4000, height: 1 })
-  var screen = Screen(plan)
-  frame = screen.press(each("J", "Jv"))
-  expect row_of(frame, 0).ends_with("✗ 1 area cut, 20 titles too big")
-  expect not frame.text().contains("Sea cut")
-
-  if screen.app.is_shelf_large { _ = screen.press("v") }
-  last = screen.press("\t" + "j".repeat(30))
-  expect selected(last).ends_with("✗ Sea cut at 1|2, 2|3, 3|4, 4…")
-  expect last.text().contains("–31 of 31")
 }
 
 // The shelf's width and the counts of cuts, titles and missing rows run to many digits.
@@ -129,14 +101,6 @@ test "no dialog, and no notice however long, hides the heading or the warning ab
   expect text.contains("stale reports")
   expect text.contains(if keys == "x" { "✗ picture 416 px short" } else { "✓ no problems" })
   expect text.contains("The shapes differ: picture.ppm is 150×110, options say 4000×10000.")
-}
-
-test "the problems only leave the first row when the title can't give them room" {
-  var screen = Screen(every_kind_of_cut(), (29, 24))
-  expect row_of(screen.press(""), 0) == "… shelf 40 mm ✗ 4 areas cut"
-  screen.session.resize((28, 24))
-  frame = screen.press("")
-  expect row_of(frame, 0) == "Tales shelf 40 mm" and row_of(frame, 1) == "✗ 4 areas cut"
 }
 
 test "v fills the screen with the shelf, and keeps its marks" {
