@@ -21,14 +21,14 @@ pub data Room { screen_rows: Size, heading_rows: Size, has_shape_warning: Bool }
 
 // At 80 by 24, the options only all show if they can have the warning's row when it's unused.
 fn Room.for_form(self) -> Size {
-  @rows_above(if @has_shape_warning { footer_rows + shape_warning_rows } else { footer_rows })
+  @height_leaving(if @has_shape_warning { footer_rows + shape_warning_rows } else { footer_rows })
 }
 
-fn Room.for_proposal(self) -> Size { @rows_above(footer_rows + shape_warning_rows) }
+fn Room.for_proposal(self) -> Size { @height_leaving(footer_rows + shape_warning_rows) }
 
 // How tall a dialog may be, and leave the heading and so many rows at the foot in view. It's
 // centred, so the rows that it leaves are shared equally, with any odd one below it.
-fn Room.rows_above(self, foot_rows: Size) -> Size {
+fn Room.height_leaving(self, foot_rows: Size) -> Size {
   rows_to_leave = max(2 * @heading_rows, 2 * foot_rows - 1)
   max(@screen_rows - rows_to_leave, least_room)
 }
