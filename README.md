@@ -103,8 +103,9 @@ the program can't tell how far behind a window or a connection is after that.
 
 The search has limits:
 
-- It stops at Esc, or after eight seconds, which leaves two to show the answer. That's enough unless a
-  set is so large that any key takes a second, as with 20,000 volumes and as many areas.
+- It stops at Esc, or after eight seconds, and shows what it has found. That leaves two seconds to answer
+  within ten, which is enough unless a set is so large that any key takes a second, as with 20,000 volumes
+  and as many areas.
 - If it stops unfinished, its proposal is marked "may not be the best". That still leaves no problems,
   but a faster machine may find another. "None found in time" doesn't mean that none exists.
 - A set like the sample nearly always finishes, mostly at once. Ten volumes of twelve stories usually
